@@ -18,18 +18,20 @@ pub const ppm = 1_000_000
 pub const max_length = 500 * foot
 pub const max_depth = 50 * foot
 pub const max_level = 50_000 * ppm
+pub const max_slices = 102
+pub const max_slice_volume = i128(max_length) * max_length * max_depth
 
 pub type Length = Int where 0 <= it <= max_length
 pub type Depth = Int where 0 <= it <= max_depth
 pub type Area = Int where 0 <= it <= max_length * max_length
-pub type Volume = i128 where it >= 0
+pub type Volume = i128 where 0 <= it <= max_slices * max_slice_volume
 pub type Level = Int where 0 <= it <= max_level
 
 pub fn divide_up(amount: i128, divisor: i128) -> i128 {
   require amount >= 0 and divisor > 0
   claim result >= 0 and amount <= result * divisor < amount + divisor
 
-  (amount + divisor - 1) / divisor
+  if amount == 0 { 0 } else { (amount - 1) / divisor + 1 }
 }
 
 expect divide_up(0, 3) == 0 and divide_up(6, 3) == 2 and divide_up(7, 3) == 3

@@ -1,4 +1,4 @@
-import ./measures { Area, Depth, Volume, divide_up }
+import ./measures { Area, Depth, Volume, divide_up, max_slice_volume }
 
 // A piece of the pool from one side wall to the other. It has `area` at the surface, and its floor
 // falls evenly from `near` to `far`.
@@ -8,6 +8,8 @@ pub data Slice { area: Area, near: Depth, far: Depth } where near <= far
 // so that a slice with any water in it never counts as empty.
 pub fn Slice.water_left(self, drop: Depth) -> Volume {
   claim (result > 0) == (@area > 0 and drop < @far)
+  claim result <= max_slice_volume
+  claim never panics
 
   if drop >= @far { return 0 }
 

@@ -1,0 +1,55 @@
+// How much water a pool holds at each waterline.
+import ./measures { Depth, Volume, max_slice_volume, max_slices }
+import ./shape { Shape }
+import ./slice { Slice }
+
+pub type Pool { pub readonly shape: Shape, slices: List<Slice> }
+  claim @slices.size <= max_slices
+
+pub fn Pool.new(shape: Shape) -> Pool { Pool { shape, slices: shape.slices() } }
+
+pub fn Pool.water_left(self, drop: Depth) -> Volume {
+  claim result == @slices.sum(part => part.water_left(drop))
+  claim never panics
+
+  var total: i128 = 0
+  for index, part in @slices {
+    invariant 0 <= total <= index * max_slice_volume
+
+    total += part.water_left(drop)
+  }
+
+  total
+}
+
+pub fn Pool.volume(self) -> Volume { @water_left(0) }
+
+pub fn Pool.water_drained(self, drop: Depth) -> Volume { @volume() - @water_left(drop) }
+
+pub proof fn deeper_leaves_less(pool: Pool, drop: Depth, deeper: Depth) {
+  require drop <= deeper
+  claim pool.water_left(deeper) <= pool.water_left(drop)
+
+  prove every part in pool.slices { part.water_left(deeper) <= part.water_left(drop) } by {
+    slice.deeper_leaves_less(part, drop, deeper)
+  }
+}
+
+// A rectangle holds its width times the area of its side wall, to the nearest unit of volume.
+pub proof fn rectangle_follows_its_floor(shape: Shape) {
+  require shape.outline is :rectangle
+
+  spec deep_end = shape.length - shape.shelf - shape.slope
+  spec level_wall = shape.shelf * shape.shallow + deep_end * shape.deep
+  spec both_walls = 2 * level_wall + shape.slope * (shape.shallow + shape.deep)
+  claim 0 <= 2 * Pool(shape).volume() - shape.width * both_walls <= 1
+
+  parts = Pool(shape).slices
+  prove parts[0].water_left(0) == shape.shelf * shape.width * shape.shallow
+  prove 0
+    <= 2 * parts[1].water_left(0) - shape.slope * shape.width * (shape.shallow + shape.deep)
+    <= 1
+  prove parts[2].water_left(0) == deep_end * shape.width * shape.deep
+  prove Pool(shape).volume()
+    == parts[0].water_left(0) + parts[1].water_left(0) + parts[2].water_left(0)
+}

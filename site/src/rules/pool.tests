@@ -1,0 +1,93 @@
+import ./measures { foot, inch, max_depth, max_length }
+import ./samples { cubic_feet, diving_pool, level_pool }
+import ./shape { Outline }
+
+test "a drain takes less per foot once the floor shows" {
+  pool = Pool(diving_pool)
+  expect pool.volume() == cubic_feet(4920)
+  expect pool.water_drained(3 * foot) == cubic_feet(2400)
+
+  // 3 ft is left over the deep end's 12 ft, and a wedge over 9 ft of the slope.
+  expect pool.water_left(6 * foot) == cubic_feet(720 + 270)
+  expect pool.water_left(9 * foot) == 0
+}
+
+test "the wing of an L is as deep as the shallow end" {
+  pool = Pool(Shape { ..diving_pool, outline: :ell(10 * foot, 15 * foot) })
+  expect pool.volume() == cubic_feet(4920 + 450)
+  expect pool.water_left(6 * foot) == cubic_feet(990)
+}
+
+test "a round pool is a cylinder" {
+  pool =
+    Pool(Shape { ..level_pool, outline: each(Outline.oval, Outline.rounded), width: 40 * foot })
+  expect cubic_feet(5026) < pool.volume() < cubic_feet(5027)
+}
+
+test "an oval that slopes from wall to wall is exactly half full at half its mean depth" {
+  pool = Pool(Shape { ..diving_pool, outline: :oval, deep: 5 * foot, shelf: 0, slope: 40 * foot })
+  expect 2 * pool.water_left(2 * foot) == pool.volume()
+}
+
+test "any shape has a volume, which no drain exceeds" (shape: Shape, drop: Depth) {
+  pool = Pool(shape)
+  expect pool.water_drained(drop) <= pool.volume()
+}
+
+type Feet = Int where 1 <= it <= 60
+type Inches = Int where 0 <= it <= 72
+type Walls = straight | rounded | oval
+
+test "the slices agree with sounding the pool at many points" (
+  walls: Walls,
+  width: Feet,
+  shelf: Feet,
+  slope: Feet,
+  deep_end: Feet,
+  shallow: Inches,
+  fall: Inches,
+  drop: Inches,
+) {
+  shape = Shape {
+    outline: match walls {
+      :straight => :rectangle
+      :rounded => :rounded
+      :oval => :oval
+    },
+    length: (shelf + slope + deep_end - 2) * foot,
+    width: width * foot,
+    shallow: shallow * inch,
+    deep: (shallow + fall) * inch,
+    shelf: (shelf - 1) * foot,
+    slope: slope * foot,
+  }
+
+  error = F64(Pool(shape).water_left(drop * inch)) - sounded_volume(shape, F64(drop * inch))
+  expect error.abs() <= 0.0001 * sounded_volume(shape, 0.0)
+}
+
+// A slow model, which adds up width times depth at 2,000 points along the pool.
+fn sounded_volume(shape: Shape, drop: F64) -> F64 {
+  step = F64(shape.length) / 2000.0
+  var total = 0.0
+  for index in 0..2000 {
+    x = (F64(index) + 0.5) * step
+    down_slope = ((x - F64(shape.shelf)) / F64(shape.slope)).clamp(0.0, 1.0)
+    depth = F64(shape.shallow) + down_slope * F64(shape.deep - shape.shallow)
+    total += max(depth - drop, 0.0) * width_at(shape, x) * step
+  }
+
+  total
+}
+
+fn width_at(shape: Shape, x: F64) -> F64 {
+  (length, width) = (F64(shape.length), F64(shape.width))
+  radius = match shape.outline {
+    :oval => length / 2.0
+    :rounded => min(length, width) / 2.0
+    else => return width
+  }
+
+  outward = max(radius - min(x, length - x), 0.0) / radius
+  width * (1.0 - outward * outward).sqrt()
+}
