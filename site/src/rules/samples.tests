@@ -1,5 +1,6 @@
 // Pools for the tests of the rules.
-import ./measures { Volume, foot }
+import ./dilution { Reading }
+import ./measures { Volume, foot, ppm }
 import ./shape { Shape }
 
 // 40 by 20 ft. It's 3 ft deep for 10 ft, falls to 9 ft over the next 18, and holds 4,920 cubic
@@ -18,3 +19,7 @@ pub const diving_pool = Shape {
 pub const level_pool = Shape { ..diving_pool, shallow: 4 * foot, deep: 4 * foot }
 
 pub fn cubic_feet(count: Int) -> Volume { i128(count) * foot * foot * foot }
+
+pub fn reading(now: Int, tap: Int, target: Int) -> Reading {
+  Reading { now: now * ppm, tap: tap * ppm, target: target * ppm }
+}

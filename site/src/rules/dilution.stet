@@ -1,0 +1,57 @@
+// What draining and refilling does to a mineral's level.
+import ./measures { Depth, Level, Volume, divide_up }
+import ./pool { Pool, deeper_leaves_less }
+
+// One mineral's level in the pool and in the tap water, and the level that's wanted.
+pub data Reading { now: Level, tap: Level, target: Level }
+
+// The level once `kept` of the pool's water has been topped up to `whole` from the tap. It's
+// rounded up, so that rounding can never make a target look as if it's met.
+fn mix(level: Level, tap: Level, kept: Volume, whole: Volume) -> Level {
+  require kept <= whole and whole > 0
+  spec mineral = level * kept + tap * (whole - kept)
+  claim mineral <= result * whole < mineral + whole
+  claim min(level, tap) <= result <= max(level, tap)
+  claim if kept > 0 and level > tap { result > tap }
+  claim never panics
+
+  Int(divide_up(level * kept + tap * (whole - kept), whole))
+}
+
+// The level after one drain and its refill.
+pub fn diluted(pool: Pool, level: Level, tap: Level, drop: Depth) -> Level {
+  require pool.volume() > 0
+  claim never panics
+
+  proof deeper_leaves_less(pool, 0, drop)
+  mix(level, tap, pool.water_left(drop), pool.volume())
+}
+
+// The level after each of the drains in turn, with a refill after each.
+pub fn level_after(pool: Pool, reading: Reading, drops: [Depth]) -> Level {
+  require pool.volume() > 0
+  claim result == after_each(pool, reading, drops)
+  claim never panics
+
+  var level = reading.now
+  for drop in drops { level = diluted(pool, level, reading.tap, drop) }
+  level
+}
+
+pub spec fn after_each(pool: Pool, reading: Reading, drops: [Depth]) -> Level {
+  require pool.volume() > 0
+
+  last = drops.last() else return reading.now
+  diluted(pool, after_each(pool, reading, drops[..drops.size - 1]), reading.tap, last)
+}
+
+// However many partial drains there are, the pool never gets down to the tap water's level.
+pub proof fn never_reaches_the_tap(pool: Pool, reading: Reading, drops: [Depth]) {
+  require pool.volume() > 0 and reading.now > reading.tap
+  require every drop in drops { pool.water_left(drop) > 0 }
+  claim after_each(pool, reading, drops) > reading.tap
+
+  if drops.size > 0 {
+    never_reaches_the_tap(pool, reading, drops[..drops.size - 1])
+  }
+}
