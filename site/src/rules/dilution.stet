@@ -5,6 +5,11 @@ import ./pool { Pool, deeper_leaves_less }
 // One mineral's level in the pool and in the tap water, and the level that's wanted.
 pub data Reading { now: Level, tap: Level, target: Level }
 
+// Whether this reading may keep a smaller share of what it has beyond the tap water's level.
+pub fn Reading.is_stricter_than(self, other: Reading) -> Bool {
+  i128(@target - @tap) * (other.now - other.tap) < i128(other.target - other.tap) * (@now - @tap)
+}
+
 // The level once `kept` of the pool's water has been topped up to `whole` from the tap. It's
 // rounded up, so that rounding can never make a target look as if it's met.
 fn mix(level: Level, tap: Level, kept: Volume, whole: Volume) -> Level {
@@ -45,11 +50,12 @@ pub spec fn after_each(pool: Pool, reading: Reading, drops: [Depth]) -> Level {
   diluted(pool, after_each(pool, reading, drops[..drops.size - 1]), reading.tap, last)
 }
 
-// However many partial drains there are, the pool never gets down to the tap water's level.
+// However many partial drains there are, the pool never gets down to a target that's at or below
+// the tap water's level.
 pub proof fn never_reaches_the_tap(pool: Pool, reading: Reading, drops: [Depth]) {
-  require pool.volume() > 0 and reading.now > reading.tap
+  require pool.volume() > 0 and reading.target < reading.now and reading.target <= reading.tap
   require every drop in drops { pool.water_left(drop) > 0 }
-  claim after_each(pool, reading, drops) > reading.tap
+  claim after_each(pool, reading, drops) > reading.target
 
   if drops.size > 0 {
     never_reaches_the_tap(pool, reading, drops[..drops.size - 1])

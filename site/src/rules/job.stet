@@ -70,3 +70,50 @@ pub fn Job.need(self, reading: Reading) -> Need {
 
   :too_many_drains
 }
+
+pub fn Job.drain_count(self) -> DrainCount {
+  max(@need(@calcium).drain_count(), @need(@stabilizer).drain_count())
+}
+
+// Whether these drains meet every target that draining can meet.
+pub fn Job.is_done_by(self, drops: [Depth]) -> Bool {
+  @is_settled_by(@calcium, drops) and @is_settled_by(@stabilizer, drops)
+}
+
+fn Job.is_settled_by(self, reading: Reading, drops: [Depth]) -> Bool {
+  @need(reading) is not :drains(_) or @meets(reading, drops)
+}
+
+// The reading that governs is the one that needs the most drains, and of two that need as many,
+// the one that needs more of the water replaced. Both govern if they tie on that too.
+pub fn Job.is_governed_by(self, mineral: Mineral) -> Bool {
+  claim if result { @need(@reading(mineral)) == :drains(@drain_count()) }
+
+  mine = @reading(mineral)
+  other = if mineral is :calcium { @stabilizer } else { @calcium }
+  (count, other_count) = (@need(mine).drain_count(), @need(other).drain_count())
+  count > other_count or (count == other_count and count > 0 and not other.is_stricter_than(mine))
+}
+
+// Once a target has been met, further drains for the other reading's sake don't undo that.
+proof fn more_drains_only_help(job: Job, reading: Reading, count: DrainCount, more: DrainCount) {
+  require reading.tap <= reading.now and count <= more
+  claim reading.tap <= job.after_deepest(reading, more) <= job.after_deepest(reading, count)
+
+  if more > 0 {
+    more_drains_only_help(job, reading, min(count, more - 1), more - 1)
+    prove List.filled(more, job.limit)[..more - 1] == List.filled(more - 1, job.limit)
+  }
+}
+
+pub proof fn deepest_drains_do_the_job(job: Job) {
+  claim job.is_done_by(List.filled(job.drain_count(), job.limit))
+
+  if job.need(job.calcium) is :drains(count) {
+    more_drains_only_help(job, job.calcium, count, job.drain_count())
+  }
+
+  if job.need(job.stabilizer) is :drains(count) {
+    more_drains_only_help(job, job.stabilizer, count, job.drain_count())
+  }
+}

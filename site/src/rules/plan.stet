@@ -1,0 +1,90 @@
+// The drains to make, and what they do for each reading.
+import ./dilution { Reading, after_each, level_after, never_reaches_the_tap }
+import ./job { DrainCount, Job, Mineral, deepest_drains_do_the_job }
+import ./measures { Depth, Level }
+import ./pool { deeper_leaves_less }
+
+// How the work is shared among the drains. Either they all go to the limit but the last, which
+// uses the least water, or they're all alike, which keeps the water highest.
+pub type Style = least_water | even
+
+// The finest mark on the caretaker's tape. A drain that stops short of the limit stops at a mark.
+pub type TapeMark = Depth where it > 0
+
+pub type Plan { pub readonly job: Job, pub readonly drops: List<Depth> }
+  claim every drop in @drops { 0 < drop <= @job.limit }
+  claim @drops.size == @job.drain_count()
+  claim @job.is_done_by(@drops)
+
+pub fn Plan.new(job: Job, style: Style, mark: TapeMark) -> Plan {
+  claim result.job == job
+  claim never panics
+
+  count = job.drain_count()
+  var drops = List.filled(count, job.limit)
+  proof deepest_drains_do_the_job(job)
+  if count == 0 { return Plan { job, drops } }
+
+  // Going to the limit every time is enough, so search the tape for the highest mark that still is.
+  var too_few = 0, enough = job.limit.ceil_div(mark)
+  while enough - too_few > 1 {
+    invariant 0 <= too_few and (enough - 1) * mark < job.limit
+    invariant every drop in drops { 0 < drop <= job.limit }
+    invariant drops.size == count and job.is_done_by(drops)
+
+    marks = (too_few + enough) / 2
+    proposed = lay_out(style, count, job.limit, marks * mark)
+    if job.is_done_by(proposed) { (enough, drops) = (marks, proposed) } else { too_few = marks }
+  }
+
+  Plan { job, drops }
+}
+
+fn lay_out(style: Style, count: DrainCount, limit: Depth, drop: Depth) -> List<Depth> {
+  match style {
+    :least_water => List.filled(count - 1, limit) + [drop]
+    :even => List.filled(count, drop)
+  }
+}
+
+// A reading's level after the first `refills` of the plan's drains have been refilled.
+pub fn Plan.level_after(self, reading: Reading, refills: Int) -> Level {
+  level_after(@job.pool, reading, @drops[..refills])
+}
+
+pub fn Plan.final_level(self, reading: Reading) -> Level { level_after(@job.pool, reading, @drops) }
+
+// Only `reached` is a promise that draining gets a reading to its target.
+pub type Verdict = reached | stays_under | pushed_over | needs_purer_water | needs_too_many_drains
+
+pub fn Plan.verdict(self, reading: Reading) -> Verdict {
+  spec ends_on_target = after_each(@job.pool, reading, @drops) <= reading.target
+  claim (result is :reached) == (reading.now > reading.target and ends_on_target)
+  claim (result is :stays_under) == (reading.now <= reading.target and ends_on_target)
+  claim if reading.target <= reading.tap { result is not :reached }
+
+  is_met = @job.meets(reading, @drops)
+  if reading.now <= reading.target {
+    return if is_met { :stays_under } else { :pushed_over }
+  }
+
+  if reading.target <= reading.tap {
+    proof never_empties_the_pool(self)
+    proof never_reaches_the_tap(@job.pool, reading, @drops)
+    return :needs_purer_water
+  }
+
+  if is_met { :reached } else { :needs_too_many_drains }
+}
+
+pub proof fn never_empties_the_pool(plan: Plan) {
+  claim every drop in plan.drops { plan.job.pool.water_left(drop) > 0 } by {
+    deeper_leaves_less(plan.job.pool, drop, plan.job.limit)
+  }
+}
+
+// A plan reaches every target that can be reached.
+pub proof fn reaches_what_it_can(plan: Plan, mineral: Mineral) {
+  spec reading = plan.job.reading(mineral)
+  claim if plan.job.need(reading) is :drains(_) { plan.verdict(reading) is :reached }
+}
