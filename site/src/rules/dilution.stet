@@ -61,3 +61,20 @@ pub proof fn never_reaches_the_tap(pool: Pool, reading: Reading, drops: [Depth])
     never_reaches_the_tap(pool, reading, drops[..drops.size - 1])
   }
 }
+
+// Starting lower and draining deeper can only end lower.
+pub proof fn deeper_dilutes_more(
+  pool: Pool,
+  tap: Level,
+  low: Level,
+  high: Level,
+  drop: Depth,
+  deeper: Depth,
+) {
+  require pool.volume() > 0 and tap <= low <= high and drop <= deeper
+  claim tap <= diluted(pool, low, tap, deeper) <= diluted(pool, high, tap, drop)
+
+  deeper_leaves_less(pool, 0, drop)
+  deeper_leaves_less(pool, drop, deeper)
+  prove (low - tap) * pool.water_left(deeper) <= (high - tap) * pool.water_left(drop)
+}

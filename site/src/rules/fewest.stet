@@ -1,0 +1,37 @@
+// The proof that a plan has as few drains as it can. Nothing here runs.
+import ./dilution { Reading, after_each, deeper_dilutes_more }
+import ./job { Job, max_drains }
+import ./measures { Depth }
+import ./plan { Plan }
+
+// No shorter list of safe drains does the job, whatever their depths.
+pub proof fn no_shorter_plan_works(plan: Plan, drops: [Depth]) {
+  require drops.size < plan.drops.size and every drop in drops { drop <= plan.job.limit }
+  claim not plan.job.is_done_by(drops)
+
+  job = plan.job
+  governing = if job.need(job.calcium).drain_count() == plan.drops.size {
+    job.calcium
+  } else {
+    job.stabilizer
+  }
+
+  prove job.after_deepest(governing, drops.size) > governing.target
+  deepest_drains_do_most(job, governing, drops)
+}
+
+proof fn deepest_drains_do_most(job: Job, reading: Reading, drops: [Depth]) {
+  require reading.tap <= reading.now and drops.size <= max_drains
+  require every drop in drops { drop <= job.limit }
+  claim reading.tap
+    <= job.after_deepest(reading, drops.size)
+    <= after_each(job.pool, reading, drops)
+
+  if drops.last() is some(last) {
+    earlier = drops[..drops.size - 1]
+    deepest_drains_do_most(job, reading, earlier)
+    prove List.filled(drops.size, job.limit)[..earlier.size] == List.filled(earlier.size, job.limit)
+    (low, high) = (job.after_deepest(reading, earlier.size), after_each(job.pool, reading, earlier))
+    deeper_dilutes_more(job.pool, reading.tap, low, high, last, job.limit)
+  }
+}
