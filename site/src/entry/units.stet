@@ -1,0 +1,114 @@
+// Reads and writes amounts in the units that a person has chosen.
+import json { Json }
+import ../rules/measures { Volume, centimeter, foot, gallon, inch, liter, meter, ppm }
+import ../rules/supplies { dollar, nanoliter }
+
+pub table Units | label: Str       | tape_mark: Int | bag: Int | weight_symbol: Str {
+  us            | "Feet, gallons"  | inch / 2       | 40       | "lb"
+  metric        | "Meters, liters" | centimeter     | 25       | "kg"
+}
+
+pub Units is Json
+
+pub type Quantity = distance | drop | level | flow | price
+
+// `size` is one of these in the units of the rules.
+pub data Unit { symbol: Text, size: Int }
+
+const gallon_a_minute = gallon / nanoliter
+const liter_a_minute = liter / nanoliter
+const dollar_a_cubic_meter = Int(i128(dollar) * gallon / liter)
+
+pub table unit_of(quantity: Quantity, units: Units) -> Unit {
+  :distance | :us     => Unit { symbol: "ft", size: foot }
+  :distance | :metric => Unit { symbol: "m", size: meter }
+  :drop     | :us     => Unit { symbol: "in", size: inch }
+  :drop     | :metric => Unit { symbol: "cm", size: centimeter }
+  :level    | _       => Unit { symbol: "ppm", size: ppm }
+  :flow     | :us     => Unit { symbol: "gal/min", size: gallon_a_minute }
+  :flow     | :metric => Unit { symbol: "L/min", size: liter_a_minute }
+  :price    | :us     => Unit { symbol: "$/1,000 gal", size: dollar }
+  :price    | :metric => Unit { symbol: "$/m³", size: dollar_a_cubic_meter }
+}
+
+type Number = Decimal(6)
+
+const millionths = 1_000_000
+
+// The result is rounded down, so that a limit is never read as deeper than it was written.
+pub fn Unit.read(self, text: Str) -> i128? {
+  if (@size == foot or @size == inch) and read_feet_and_inches(text) is some(length) {
+    return length
+  }
+
+  read_multiple(text, @size)
+}
+
+// Reads a length such as 3'6". A phone's keyboard may have curled the marks.
+fn read_feet_and_inches(text: Str) -> i128? {
+  straight = text.replace("’", "'").replace("”", "\"")
+  (feet, some(rest)) = straight.trim().cut('\'') else return none
+  inches = if rest.is_empty() { "0" } else { rest.strip_suffix("\"") else rest }
+  if straight.has('-') { return none }
+  (try read_multiple(feet, foot)) + (try read_multiple(inches, inch))
+}
+
+fn read_multiple(text: Str, size: Int) -> i128? {
+  number = try Number.read(without_commas(text.trim()))
+  (i128(number.units) * size).floor_div(millionths)
+}
+
+// The comma in "3,200" separates thousands, but those in "1,5" and "0,915" are decimal points.
+fn without_commas(text: Str) -> Text {
+  (before, some(after)) = text.cut(',') else return text
+  groups = after.cut('.').0.split(',').list()
+  is_thousands = groups.all(group => group.size == 3) and before != "0" and before != ""
+  text.replace(",", if is_thousands { "" } else { "." })
+}
+
+// Writes up to three decimals. It rounds down, so that no drain is shown as deeper than it is.
+pub fn Unit.number(self, amount: Int) -> Text {
+  whole = (amount / @size).with_commas()
+  var decimals = (amount % @size * 1000 / @size).zero_pad(3)
+  while decimals.ends_with("0") { decimals.truncate(decimals.size - 1) }
+  if decimals.is_empty() { whole } else { "{whole}.{decimals}" }
+}
+
+pub fn Units.show(self, quantity: Quantity, amount: Int) -> Text {
+  unit = unit_of(quantity, self)
+  "{unit.number(amount)} {unit.symbol}"
+}
+
+pub fn Units.volume(self, water: Volume) -> Text {
+  match self {
+    :us => "{nearest(water, gallon).with_commas()} gal"
+    :metric => "{nearest(water, liter).with_commas()} L"
+  }
+}
+
+pub fn Units.weight(self, milligrams: Int) -> Text {
+  "{@whole_weight(milligrams).with_commas()} {@weight_symbol}"
+}
+
+pub fn Units.bags(self, milligrams: Int) -> Text {
+  "{@whole_weight(milligrams).ceil_div(@bag).with_noun("bag", "bags")} of {@bag} {@weight_symbol}"
+}
+
+pub fn Units.whole_weight(self, milligrams: Int) -> Int {
+  micrograms_each = if self is :us { 453_592_370 } else { 1_000_000_000 }
+  nearest(i128(milligrams) * 1000, micrograms_each)
+}
+
+pub fn hours(minutes: Int) -> Text {
+  if minutes < 60 { return "{minutes} min" }
+  whole_hours = "{(minutes / 60).with_commas()} h"
+  if minutes % 60 == 0 { whole_hours } else { "{whole_hours} {minutes % 60} min" }
+}
+
+pub fn dollars(cents: Int) -> Text { "${(cents / 100).with_commas()}.{(cents % 100).zero_pad(2)}" }
+
+pub fn percent(part: Volume, whole: Volume) -> Text {
+  "{nearest(part * 100, whole).with_commas()}%"
+}
+
+fn nearest(amount: i128, size: i128) -> Int { Int((amount + size / 2) / size) }

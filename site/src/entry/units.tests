@@ -1,0 +1,44 @@
+const feet = unit_of(:distance, :us)
+const meters = unit_of(:distance, :metric)
+
+test "feet may be written with decimals or with inches" {
+  expect feet.read(each("3.5", " 3.50 ", "3,5", "3'6", "3' 6\"", "3’6”")) == 42 * inch
+  expect unit_of(:drop, :us).read(each("24", "2'")) == 24 * inch
+  expect meters.read("3'6") is none
+}
+
+test "a comma before three digits separates thousands, unless nothing is before it" {
+  expect unit_of(:level, :us).read("3,200") == 3200 * ppm
+  expect meters.read(each("0,915", ",915")) == 915_000
+}
+
+test "what isn't a number isn't read" {
+  expect feet.read(each("", "deep", "3..5", "1,2,3", "3'-6", "'", "NaN", "1e99")) is none
+}
+
+test "an amount is written without trailing zeros, and is never rounded up" {
+  expect Units.us.show(:drop, 18 * inch) == "18 in"
+  expect Units.metric.show(:drop, 18 * inch) == "45.72 cm"
+  expect Units.us.show(:drop, 45 * centimeter) == "17.716 in"
+  expect Units.metric.show(:price, 10 * dollar) == "2.641 $/m³"
+}
+
+test "what's written reads back to within a thousandth" (
+  quantity: Quantity,
+  units: Units,
+  amount: u32,
+) {
+  unit = unit_of(quantity, units)
+  read_back = unit.read(unit.number(amount)) else panic("it didn't read")
+  expect 0 <= amount - read_back <= unit.size / 1000 + 1
+}
+
+test "totals" {
+  expect Units.us.volume(i128(gallon) * 1000) == "1,000 gal"
+  expect Units.metric.volume(i128(gallon) * 1000) == "3,785 L"
+  expect Units.us.weight(100_000_000) == "220 lb"
+    and Units.us.bags(100_000_000) == "6 bags of 40 lb"
+  expect Units.metric.bags(25_000_000) == "1 bag of 25 kg"
+  expect [hours(59), hours(60), hours(605)] == ["59 min", "1 h", "10 h 5 min"]
+  expect dollars(123_405) == "$1,234.05" and percent(2, 3) == "67%"
+}
