@@ -1,4 +1,5 @@
 // The drains to make, and what they do for each reading.
+import json { Json }
 import ./dilution { Reading, after_each, level_after, never_reaches_the_tap }
 import ./job { DrainCount, Job, Mineral, deepest_drains_do_the_job }
 import ./measures { Depth, Level }
@@ -7,6 +8,7 @@ import ./pool { deeper_leaves_less }
 // How the work is shared among the drains. Either they all go to the limit but the last, which
 // uses the least water, or they're all alike, which keeps the water highest.
 pub type Style = least_water | even
+pub Style is Json
 
 // The finest mark on the caretaker's tape. A drain that stops short of the limit stops at a mark.
 pub type TapeMark = Depth where it > 0

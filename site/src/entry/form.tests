@@ -1,0 +1,78 @@
+import ../rules/measures { inch }
+
+fn example_with(field: Field, text: Str) -> Form {
+  var form = Form.example()
+  form.enter(field, text)
+  form
+}
+
+fn complaints(form: Form) -> List<Text> {
+  form.problems().map(it => "{it.field.name}: {it.message}")
+}
+
+test "the example makes a plan" {
+  expect Form.example().estimate().plan.drops == [24 * inch, 24 * inch, 24 * inch, 11 * inch]
+}
+
+test "a field that's wrong by itself is told why" {
+  expect complaints(example_with(:width, " ")) == ["width: Fill this in."]
+  expect complaints(example_with(:price, "free")) == ["price: Enter a number."]
+  expect complaints(example_with(:salt_tap, "-1")) == ["salt_tap: This can't be negative."]
+  expect complaints(example_with(:flow, "0")) == ["flow: Enter more than 0."]
+  expect complaints(example_with(:length, "501")) == ["length: Enter at most 500 ft."]
+}
+
+test "measurements have to fit together" {
+  expect example_with(:deep, "3").estimate() fails Problem { field: :deep, .. }
+  expect example_with(:length, "44.9").estimate() fails Problem { field: :slope, .. }
+  expect example_with(:limit, "96").estimate() fails Problem { field: :limit, .. }
+  expect complaints(example_with(:length, "45")) == []
+    and complaints(example_with(:limit, "95.9")) == []
+
+  var all_shallow = example_with(:shelf, "60")
+  all_shallow.enter(:slope, "0")
+  expect all_shallow.estimate() fails Problem { field: :shelf, .. }
+}
+
+test "a field that isn't needed may be blank" {
+  var form = Form { ..example_with(:deep, "3.5"), has_salt: false }
+  form.enter(each(Field.slope, Field.wing_width, Field.salt_now), "")
+  expect complaints(form) == [] and form.estimate().salt is none
+}
+
+test "changing units converts what's shown, and not what's meant" {
+  metric = Form { ..Form.example(), units: :metric }
+  expect [metric.text(:length), metric.text(:limit), metric.text(:flow)]
+    == ["18.288", "60.96", "75.708"]
+  expect metric.job() == Form.example().job()
+}
+
+table Typed | text: Str {
+  blank     | ""
+  zero      | "0"
+  speck     | "0.00001"
+  small     | "0.3"
+  usual     | "7"
+  deepest   | "50"
+  longest   | "500"
+  dearest   | "1000"
+  strongest | "50000"
+}
+
+test "a form has either a plan within its limit, or a problem to show" (
+  edits: List<(Field, Typed)>,
+  units: Units,
+  outline: OutlineChoice,
+  style: Style,
+) {
+  var form = Form { ..Form.example(), units, outline, style }
+  for (field, typed) in edits { form.enter(field, typed.text) }
+
+  estimate = form.estimate() catch problem {
+    expect form.problems().has(problem)
+    return
+  }
+
+  limit = form.amount(:limit)
+  expect form.problems().is_empty() and estimate.plan.drops.all(drop => drop <= limit)
+}
