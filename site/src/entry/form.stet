@@ -52,8 +52,9 @@ pub fn Form.text(self, field: Field) -> Text {
   unit = unit_of(field.quantity, @units)
   if unit == unit_of(field.quantity, entry.units) { return entry.text }
 
-  // A mistake stays as it was typed, so that it can be corrected.
-  unit.number(@amount(field) catch _ { return entry.text })
+  // What can't be converted stays as it was typed, so that it can be corrected.
+  amount = unit_of(field.quantity, entry.units).read(entry.text) else return entry.text
+  if 0 <= amount <= Int.max_value() { unit.number(Int(amount)) } else { entry.text }
 }
 
 pub fn Form.amount(self, field: Field) -> Int fails Problem {

@@ -1,0 +1,110 @@
+// The form, in the order that a caretaker would gather its numbers.
+import ../entry/form { OutlineChoice }
+import ../entry/units { Units }
+import ../rules/pool { Pool }
+import ../worksheet
+import ./inputs { LabeledInput, ReadingInputs }
+
+pub view Questions() {
+  <div class="questions">
+    <UnitsChoice/>
+    <PoolQuestions/>
+    <WaterQuestions/>
+    <WorkQuestions/>
+  </div>
+}
+
+view UnitsChoice() {
+  <div class="segmented" role="group" aria-label="Units">
+    for choice in Units.all {
+      <button
+        aria-pressed={choice == worksheet.current.units}
+        on.click={worksheet.set_units(choice)}
+      >
+        {choice.label}
+      </button>
+    }
+  </div>
+}
+
+table outline_icon(choice: OutlineChoice) -> Str {
+  :rectangle => "M3 5H41V23H3Z"
+  :ell       => "M3 3H41V17H18V26H3Z"
+  :rounded   => "M12 5H32A9 9 0 0 1 32 23H12A9 9 0 0 1 12 5Z"
+  :oval      => "M4 14A18 11 0 0 1 40 14A18 11 0 0 1 4 14Z"
+}
+
+view PoolQuestions() {
+  <section>
+    <h2>"The pool"</h2>
+    <div class="outlines" role="group" aria-label="Shape">
+      for choice in OutlineChoice.all {
+        <button
+          aria-pressed={choice == worksheet.current.outline}
+          on.click={worksheet.set_outline(choice)}
+        >
+          <svg viewBox="0 0 44 28" aria-hidden="true"><path d={outline_icon(choice)}/></svg>
+          {choice.label}
+        </button>
+      }
+    </div>
+    <div class="pairs">
+      <LabeledInput field={:length}/>
+      <LabeledInput field={:width}/>
+      if worksheet.current.outline is :ell {
+        <LabeledInput field={:wing_length} hint="Along the pool's side"/>
+        <LabeledInput field={:wing_width} hint="How far it juts out"/>
+      }
+      <LabeledInput field={:shallow} hint="From the water's surface"/>
+      <LabeledInput field={:deep}/>
+      <LabeledInput field={:shelf} hint="From the wall to the slope"/>
+      <LabeledInput field={:slope} hint="Measured along the deck"/>
+    </div>
+    if worksheet.pool_shape is some(shape) {
+      <p class="holds">"It holds " <b>{worksheet.current.units.volume(Pool(shape).volume())}</b></p>
+    }
+  </section>
+}
+
+view WaterQuestions() {
+  <section>
+    <h2>"The water"</h2>
+    <div class="readings">
+      <span class="muted">"In ppm"</span>
+      <span>"Pool"</span>
+      <span>"Tap water"</span>
+      <span>"Target"</span>
+      <ReadingInputs name="Calcium" fields={[:calcium_now, :calcium_tap, :calcium_target]}/>
+      <ReadingInputs
+        name="Stabilizer"
+        fields={[:stabilizer_now, :stabilizer_tap, :stabilizer_target]}
+      />
+      if worksheet.current.has_salt {
+        <ReadingInputs name="Salt" fields={[:salt_now, :salt_tap, :salt_target]}/>
+      }
+    </div>
+    <label>
+      <input
+        type="checkbox"
+        role="switch"
+        checked={worksheet.current.has_salt}
+        on.change={worksheet.set_has_salt(checked)}
+      />
+      "It's a saltwater pool"
+    </label>
+    <small class="muted">
+      "Stabilizer is cyanuric acid, or CYA. If it's off your kit's scale, mix the sample half and half with tap water, and double the result."
+    </small>
+  </section>
+}
+
+view WorkQuestions() {
+  <section>
+    <h2>"The work"</h2>
+    <LabeledInput field={:limit} hint="How far the surface may go below its normal level"/>
+    <div class="pairs">
+      <LabeledInput field={:flow} hint="Time it with a bucket"/>
+      <LabeledInput field={:price} hint="With any sewer charge"/>
+    </div>
+  </section>
+}

@@ -1,0 +1,62 @@
+import test_tabs { css, open_tab }
+
+with test_tabs
+
+test "each shape holds what geometry says" {
+  tab = open_tab("/")
+
+  // 30 × (20 × 3.5 + 25 × 5.75 + 15 × 8) is 10,012.5 cubic feet, and the wing has 1,050 more.
+  expect tab.texts(css(".holds b")) == ["74,899 gal"]
+  tab.click("L-shape")
+  expect tab.texts(css(".holds b")) == ["82,753 gal"]
+
+  // With a level floor, these are 8 × (900 + 225π) and 8 × 450π cubic feet.
+  tab.type("Shallow depth", "8")
+  expect tab.is_disabled("Slope length")
+  tab.click("Round ends")
+  expect tab.texts(css(".holds b")) == ["96,161 gal"]
+  tab.click("Oval or circle")
+  expect tab.texts(css(".holds b")) == ["84,603 gal"]
+}
+
+test "a mistake stays as it was typed, with its reason, until it's corrected" {
+  tab = open_tab("/")
+  tab.type("Width", "wide")
+  tab.type("Calcium target", "")
+  expect tab.value("Width") == "wide" and tab.attribute("Width", "aria-invalid") == "true"
+  expect tab.texts(css("small.danger")) == ["Enter a number.", "Calcium target: Fill this in."]
+  tab.type("Width", "30'")
+  tab.type("Calcium target", "400")
+  expect tab.count(css("small.danger")) == 0
+}
+
+test "changing units and back loses nothing" {
+  tab = open_tab("/")
+  tab.type("Shallow depth", "3'6\"")
+  tab.click("Meters, liters")
+  expect tab.value("Shallow depth") == "1.066" and tab.texts(css("#unit-shallow")) == ["m"]
+  expect tab.texts(css(".holds b")) == ["283,522 L"]
+  tab.type("Width", "10")
+  tab.click("Feet, gallons")
+  expect tab.value("Shallow depth") == "3'6\"" and tab.value("Width") == "32.808"
+}
+
+test "a length that's too long in meters still looks too long in feet" {
+  tab = open_tab("/")
+  tab.click("Meters, liters")
+  tab.type("Length", "200")
+  tab.click("Feet, gallons")
+  expect tab.value("Length") == "656.167"
+  expect tab.texts(css("small.danger")) == ["Enter at most 500 ft."]
+}
+
+test "a half-filled form survives a reload, and shows in another tab" {
+  tab = open_tab("/")
+  tab.type("Length", "75")
+  tab.type("Width", "")
+  tab.click("It's a saltwater pool")
+  tab.reload()
+  expect tab.value("Length") == "75" and tab.value("Width") == ""
+  expect not tab.is_checked("It's a saltwater pool")
+  expect open_tab("/").value("Length") == "75"
+}

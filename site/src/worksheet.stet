@@ -1,0 +1,24 @@
+// The form as it stands, which is saved in the browser, and what follows from it.
+import storage
+import ./entry/field { Field }
+import ./entry/form { Estimate, Form, OutlineChoice }
+import ./entry/units { Units }
+import ./rules/plan { Style }
+import ./rules/shape { Shape }
+
+live saved = storage.slot("pool-worksheet", Form.example())
+
+pub live current = @saved.value
+pub live problems = @current.problems()
+pub live pool_shape: Shape? = @current.shape() catch _ { none }
+pub live estimate: Estimate? = @current.estimate() catch _ { none }
+
+pub fn problem_with(entry: Field) -> Text? {
+  @problems.first_where(it => it.field == entry)?.message
+}
+
+pub fn enter(entry: Field, text: Str) { @saved.change(it => it.enter(entry, text)) }
+pub fn set_units(chosen: Units) { @saved.change(it => it.units = chosen) }
+pub fn set_outline(outline: OutlineChoice) { @saved.change(it => it.outline = outline) }
+pub fn set_has_salt(has_salt: Bool) { @saved.change(it => it.has_salt = has_salt) }
+pub fn set_style(style: Style) { @saved.change(it => it.style = style) }
