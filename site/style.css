@@ -7,7 +7,13 @@
   --water-top: light-dark(#7fdcee, #2a9fbf);
   --water-bottom: light-dark(#1593c4, #0d5585);
   --page: light-dark(#eef6f8, #0b151a);
+  --panel-radius: .85rem;
+  --panel-edge: 0 0 0 1px var(--border);
 }
+
+h1, h2, h3, p { margin: 0 }
+
+.panel { display: grid; grid-template-columns: minmax(0, 1fr); gap: .75rem; align-content: start; padding: 1rem 1.15rem; border-radius: var(--panel-radius); background: var(--card); box-shadow: var(--panel-edge) }
 
 main { display: grid; grid-template-columns: minmax(0, 1fr); min-height: 100dvh; background: var(--page) }
 

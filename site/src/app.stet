@@ -1,5 +1,6 @@
 // A calculator for diluting a pool's minerals by partial drains.
 import site
+import ./views/answer { Answer }
 import ./views/questions { Questions }
 
 const config = site.Config { base: "./" }
@@ -15,5 +16,6 @@ view Page() {
       </header>
       <Questions/>
     </div>
+    <Answer/>
   </main>
 }

@@ -79,6 +79,12 @@ pub fn Units.show(self, quantity: Quantity, amount: Int) -> Text {
   "{unit.number(amount)} {unit.symbol}"
 }
 
+pub fn Units.price(self, amount: Int) -> Text {
+  number = unit_of(:price, self).number(amount)
+  (whole, decimals) = number.cut('.')
+  "${whole}.{(decimals else "").pad_end(2, fill: '0')} per {if self is :us { "1,000 gal" } else { "m³" }}"
+}
+
 pub fn Units.volume(self, water: Volume) -> Text {
   match self {
     :us => "{nearest(water, gallon).with_commas()} gal"

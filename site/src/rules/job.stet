@@ -11,6 +11,10 @@ pub table Mineral | label: Str {
   stabilizer      | "Stabilizer"
 }
 
+pub fn Mineral.other(self) -> Mineral {
+  if self is :calcium { :stabilizer } else { :calcium }
+}
+
 // `limit` is the deepest safe drain. It has to leave some water, so that every drain is partial.
 pub data Job { pool: Pool, limit: Depth, calcium: Reading, stabilizer: Reading }
   where limit > 0 and pool.volume() > 0 and pool.water_left(limit) > 0
@@ -90,7 +94,7 @@ pub fn Job.is_governed_by(self, mineral: Mineral) -> Bool {
   claim if result { @need(@reading(mineral)) == :drains(@drain_count()) }
 
   mine = @reading(mineral)
-  other = if mineral is :calcium { @stabilizer } else { @calcium }
+  other = @reading(mineral.other())
   (count, other_count) = (@need(mine).drain_count(), @need(other).drain_count())
   count > other_count or (count == other_count and count > 0 and not other.is_stricter_than(mine))
 }

@@ -90,3 +90,19 @@ pub proof fn reaches_what_it_can(plan: Plan, mineral: Mineral) {
   spec reading = plan.job.reading(mineral)
   claim if plan.job.need(reading) is :drains(_) { plan.verdict(reading) is :reached }
 }
+
+// A depth that the water is lowered to, and the drains that go there, which are numbered from 1.
+pub data Waterline { key first: Int, last: Int, drop: Depth }
+
+pub fn Plan.waterlines(self) -> List<Waterline> {
+  var lines = List<Waterline>()
+  for index, drop in @drops {
+    if index > 0 and drop == @drops[index - 1] {
+      lines[lines.size - 1].last += 1
+    } else {
+      lines.push(Waterline { first: index + 1, last: index + 1, drop })
+    }
+  }
+
+  lines
+}

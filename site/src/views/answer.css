@@ -1,0 +1,6 @@
+.answer { display: grid; grid-template-columns: minmax(0, 1fr); gap: 1rem; align-content: start; width: 100%; max-width: 66rem; margin-inline: auto; padding: 1.5rem clamp(.75rem, 2.5vw, 2rem) 2.5rem; outline: none }
+header { display: flex; flex-wrap: wrap; gap: .75rem 1.5rem; align-items: end; justify-content: space-between }
+.summary { display: grid; gap: .25rem }
+.summary h2 { font: 700 clamp(1.8rem, 4vw, 2.6rem) / 1.15 var(--font-heading) }
+.instruction { font-size: 1.15rem }
+.unfinished li { margin-block: .4rem }

@@ -1,0 +1,64 @@
+// The plan, or else what's holding it up.
+import ../entry/form { Estimate }
+import ../rules/plan { Style }
+import ../worksheet
+import ./totals { Totals }
+import ./wording
+
+pub view Answer() {
+  <div class="answer" id="plan" tabindex="-1">
+    if worksheet.estimate is some(estimate) {
+      <Summary estimate={estimate}/>
+      if not estimate.plan.drops.is_empty() { <Totals estimate={estimate}/> }
+    } else {
+      <Unfinished/>
+    }
+  </div>
+}
+
+view Summary(estimate: Estimate) {
+  <header>
+    <div class="summary" role="status">
+      <h2>{wording.headline(estimate.plan)}</h2>
+      if not estimate.plan.drops.is_empty() {
+        <p class="instruction">{wording.instruction(estimate.plan, estimate.units)}</p>
+        <p class="muted">{wording.what_governs(estimate.plan.job)}</p>
+      }
+    </div>
+    if estimate.plan.drops.size > 1 { <StyleChoice/> }
+  </header>
+  for mineral in wording.missed_targets(estimate.plan) {
+    <p class="alert danger" role="alert">{wording.outlook(estimate.plan, mineral)}</p>
+  }
+}
+
+table style_label(style: Style) -> Str {
+  :least_water => "Shorter last drain"
+  :even        => "Equal drains"
+}
+
+view StyleChoice() {
+  <div class="segmented" role="group" aria-label="How to share out the drains">
+    for style in Style.all {
+      <button aria-pressed={style == worksheet.current.style} on.click={worksheet.set_style(style)}>
+        {style_label(style)}
+      </button>
+    }
+  </div>
+}
+
+view Unfinished() {
+  <section class="panel unfinished">
+    <h2>"The plan needs a little more"</h2>
+    <ul>
+      for problem in worksheet.problems {
+        <li>
+          <button class="link" on.click={Window.focus(problem.field.name)}>
+            "{problem.field.label}:"
+          </button>
+          " {problem.message}"
+        </li>
+      }
+    </ul>
+  </section>
+}

@@ -1,0 +1,109 @@
+import test_tabs { css, open_tab }
+
+with test_tabs
+
+// The example holds 10,012.5 cubic feet, and each inch of it is 150.
+test "the example's plan and totals" {
+  tab = open_tab("/")
+  expect tab.texts(css(".summary > *")) == [
+    "Drain and refill 4 times",
+    "Lower the water 24 in for drains 1–3, and 11 in for drain 4.",
+    "Calcium governs: it needs 4 drains, where stabilizer needs 3.",
+  ]
+  expect tab.count(css(".alert.danger")) == 0
+
+  // Those 83 inches are 12,450 cubic feet. They leave 858.4 ppm of salt in 283,522 liters.
+  expect tab.texts(css("#total-water dd")) == ["93,132 gal", "124% of the pool"]
+  expect tab.texts(css("#total-time dd")) == ["77 h 37 min", "at 20 gal/min"]
+  expect tab.texts(css("#total-cost dd")) == ["$605.36", "at $6.50 per 1,000 gal"]
+  expect tab.texts(css("#total-salt dd")) == ["1,464 lb", "37 bags of 40 lb"]
+}
+
+test "equal drains are shallower, and take more water" {
+  tab = open_tab("/")
+  tab.click("Equal drains")
+  expect tab.texts(css(".instruction")) == ["Lower the water 21 in each time."]
+  expect tab.texts(css("#total-water dd")) == ["94,255 gal", "126% of the pool"]
+}
+
+test "in metric, the last drain stops at a whole centimeter" {
+  tab = open_tab("/")
+  tab.click("Meters, liters")
+  expect tab.texts(css(".instruction"))
+    == ["Lower the water 60.96 cm for drains 1–3, and 28 cm for drain 4."]
+  tab.type("Water price", "2")
+  tab.type("Refill flow", "100")
+  expect tab.texts(css(".totals dt + dd")) == ["352,645 L", "58 h 47 min", "$705.29", "664 kg"]
+}
+
+test "the page says why a reading governs" {
+  tab = open_tab("/")
+  tab.type("Stabilizer target", "30")
+  expect tab.is_visible(
+    "Stabilizer governs: both readings need 4 drains, but it needs more of the water replaced."
+  )
+  tab.type("Calcium target", "950")
+  expect tab.is_visible("Stabilizer governs: calcium isn't over its target today.")
+  tab.type("Calcium target", "757.5")
+  tab.type("Stabilizer target", "120")
+  expect tab.texts(css(".summary > *"))
+    == ["Drain and refill once", "Lower the water 17 in.", "Calcium and stabilizer govern equally."]
+}
+
+test "a target at or below the tap water's level is never promised" {
+  tab = open_tab("/")
+  target = each("180", "179")
+  tab.type("Calcium target", target)
+  expect tab.texts(css(".alert.danger")) == [
+    "Calcium can't reach {target} ppm by partial drains, because the tap water itself has 180. Choose a target above 180, or refill with purer water.",
+  ]
+  expect tab.is_visible("Stabilizer governs: the calcium target is out of reach.")
+
+  tab.type("Stabilizer target", "0")
+  expect tab.texts(css(".summary > *")) == ["Partial drains won't do it"]
+  expect tab.texts(css(".alert.danger"))[1]
+    == "Stabilizer can't reach 0 ppm by partial drains, because each one leaves some behind. Choose a target above 0."
+  expect tab.count(css(".totals")) == 0
+}
+
+test "hard tap water that would spoil good calcium gets a warning" {
+  tab = open_tab("/")
+  tab.type("Calcium in the pool", "300")
+  tab.type("Calcium in tap water", "500")
+  expect tab.texts(css(".alert.danger")) == [
+    "Calcium rises from 300 to 438 ppm, past its target of 350, because the tap water has 500. Refill with purer water to avoid that.",
+  ]
+}
+
+test "a limit that's too small to be of use gets no plan" {
+  tab = open_tab("/")
+  tab.type("Deepest safe drain", "1")
+  expect tab.texts(css(".summary > *")) == ["Partial drains won't do it"]
+  expect tab.texts(css(".alert.danger"))[0].starts_with("Calcium would take more than 50 drains")
+}
+
+test "a pool that's on target needs no drain" {
+  tab = open_tab("/")
+  tab.type("Calcium in the pool", "350")
+  tab.type("Stabilizer in the pool", "0")
+  expect tab.texts(css(".summary > *")) == ["No drain is needed"]
+}
+
+test "salt is only asked for when it's needed" {
+  tab = open_tab("/")
+  tab.type("Salt target", "800")
+  expect tab.texts(css("#total-salt dd")) == ["None", "It ends at 859 ppm"]
+  tab.click("It's a saltwater pool")
+  expect tab.count(css("#total-salt")) == 0
+}
+
+test "a mistake takes the old plan away, and leads to its field" {
+  tab = open_tab("/")
+  tab.type("Width", "")
+  tab.type("Refill flow", "0")
+  expect tab.count(css(".summary")) == 0
+  expect tab.texts(css(".unfinished li"))
+    == ["Width: Fill this in.", "Refill flow: Enter more than 0."]
+  tab.click("Width:")
+  expect tab.is_focused("Width")
+}

@@ -1,0 +1,45 @@
+import icons { Icon }
+import ../entry/form { Estimate }
+import ../entry/units { dollars, hours, percent }
+import ../rules/dilution { Reading }
+import ../rules/supplies { salt_to_add, total_water }
+import ./wording
+
+pub view Totals(estimate: Estimate) {
+  (tap, chosen) = (estimate.tap, estimate.units)
+  water = total_water(estimate.plan)
+
+  <dl class="totals">
+    <div id="total-water">
+      <dt><Icon name={icons.droplets}/>"Fresh water"</dt>
+      <dd>{chosen.volume(water)}</dd>
+      <dd>"{percent(water, estimate.plan.job.pool.volume())} of the pool"</dd>
+    </div>
+    <div id="total-time">
+      <dt><Icon name={icons.clock}/>"Refill time"</dt>
+      <dd>{hours(tap.minutes_to_fill(water))}</dd>
+      <dd>"at {chosen.show(:flow, tap.flow)}"</dd>
+    </div>
+    <div id="total-cost">
+      <dt><Icon name={icons.receipt}/>"Water cost"</dt>
+      <dd>{dollars(tap.cents_for(water))}</dd>
+      <dd>"at {chosen.price(tap.price)}"</dd>
+    </div>
+    if estimate.salt is some(salt) { <SaltTotal estimate={estimate} salt={salt}/> }
+  </dl>
+}
+
+view SaltTotal(estimate: Estimate, salt: Reading) {
+  needed = salt_to_add(estimate.plan, salt)
+
+  <div id="total-salt">
+    <dt><Icon name={icons.package}/>"Salt to add"</dt>
+    if estimate.units.whole_weight(needed) > 0 {
+      <dd>{estimate.units.weight(needed)}</dd>
+      <dd>{estimate.units.bags(needed)}</dd>
+    } else {
+      <dd>"None"</dd>
+      <dd>"It ends at {wording.forecast(estimate.plan.final_level(salt), salt)} ppm"</dd>
+    }
+  </div>
+}

@@ -1,0 +1,84 @@
+// The sentences that describe a plan.
+import ../entry/units { Units, unit_of }
+import ../rules/dilution { Reading }
+import ../rules/job { Job, Mineral, max_drains }
+import ../rules/measures { Level, ppm }
+import ../rules/plan { Plan, Waterline }
+
+pub fn headline(plan: Plan) -> Text {
+  match plan.drops.size {
+    0 if missed_targets(plan).is_empty() => "No drain is needed"
+    0 => "Partial drains won't do it"
+    1 => "Drain and refill once"
+    2 => "Drain and refill twice"
+    else => "Drain and refill {plan.drops.size} times"
+  }
+}
+
+pub fn missed_targets(plan: Plan) -> List<Mineral> {
+  Mineral.all.filter(mineral => not plan.job.meets(plan.job.reading(mineral), plan.drops))
+}
+
+pub fn drain_numbers(line: Waterline) -> Text {
+  if line.first == line.last { "Drain {line.first}" } else { "Drains {line.first}–{line.last}" }
+}
+
+pub fn instruction(plan: Plan, units: Units) -> Text {
+  lines = plan.waterlines()
+  if lines is [only] {
+    how_often = if only.last > 1 { " each time" } else { "" }
+    return "Lower the water {units.show(:drop, only.drop)}{how_often}."
+  }
+
+  parts =
+    lines.map(line => "{units.show(:drop, line.drop)} for {drain_numbers(line).lower_ascii()}")
+  "Lower the water {parts.join(", and ")}."
+}
+
+// This is only asked of a job that has drains.
+pub fn what_governs(job: Job) -> Text {
+  [governor] = Mineral.all.filter(mineral => job.is_governed_by(mineral))
+    else return "Calcium and stabilizer govern equally."
+
+  other = governor.other()
+  drains = job.drain_count().with_noun("drain", "drains")
+  reason = match job.need(job.reading(other)) {
+    :drains(count) if count == job.drain_count() =>
+      "both readings need {drains}, but it needs more of the water replaced"
+    :drains(count) => "it needs {drains}, where {other.name} needs {count}"
+    :nothing => "{other.name} isn't over its target today"
+    :purer_water | :too_many_drains => "the {other.name} target is out of reach"
+  }
+
+  "{governor.label} governs: {reason}."
+}
+
+pub fn outlook(plan: Plan, mineral: Mineral) -> Text {
+  reading = plan.job.reading(mineral)
+  (now, tap, target) = (exact(reading.now), exact(reading.tap), exact(reading.target))
+  end = forecast(plan.final_level(reading), reading)
+  name = mineral.label
+  match plan.verdict(reading) {
+    :reached => "{name} falls from {now} to {end} ppm, which meets its target of {target}."
+    :stays_under if now == end => "{name} is at {now} ppm, which is within its target of {target}."
+    :stays_under => "{name} goes from {now} to {end} ppm, and stays within its target of {target}."
+    :pushed_over => "{name} rises from {now} to {end} ppm, past its target of {target}, because the tap water has {tap}. Refill with purer water to avoid that."
+    :needs_purer_water if reading.tap == 0 => "{name} can't reach 0 ppm by partial drains, because each one leaves some behind. Choose a target above 0."
+    :needs_purer_water => "{name} can't reach {target} ppm by partial drains, because the tap water itself has {tap}. Choose a target above {tap}, or refill with purer water."
+    :needs_too_many_drains => "{name} would take more than {max_drains} drains within your limit to reach {target} ppm. Choose a higher target, or ask a pool service whether a deeper drain is safe."
+  }
+}
+
+pub fn exact(level: Level) -> Text { unit_of(:level, :us).number(level) }
+
+pub fn forecast(level: Level, reading: Reading) -> Text { exact(rounded_for_show(level, reading)) }
+
+// A forecast is rounded up to a whole ppm, but never to the other side of its target.
+fn rounded_for_show(level: Level, reading: Reading) -> Level {
+  claim level <= result < level + ppm
+  claim (result <= reading.target) == (level <= reading.target)
+
+  if level == reading.now { return level }
+  whole = level.ceil_div(ppm) * ppm
+  if level <= reading.target { min(whole, reading.target) } else { whole }
+}
