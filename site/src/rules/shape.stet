@@ -58,7 +58,7 @@ fn Shape.slice_of_slope(self, index: Int) -> Slice {
 fn part_of(whole: Int, slices: Int) -> Int { whole * slices / curved_slices }
 
 // How far each end's curve reaches along the pool. A curved end is half of an ellipse.
-pub fn Shape.curve_length(self) -> Length {
+fn Shape.curve_length(self) -> Length {
   match @outline {
     :rectangle | :ell(_, _) => 0
     :rounded => min(@width, @length) / 2
@@ -84,3 +84,10 @@ fn Shape.area_past_middle(self, distance: Length) -> Int {
 
 // The area under the top half of a unit circle, from its center out to `x`.
 fn under_unit_circle(x: F64) -> F64 { (x * (1.0 - x * x).sqrt() + x.asin()) / 2.0 }
+
+// How far from the shallow wall the floor is bare, once the water has been lowered by `drop`.
+pub fn Shape.bare_length(self, drop: Depth) -> Length {
+  if drop < @shallow { return 0 }
+  if drop >= @deep { return @length }
+  @shelf + @slope * (drop - @shallow) / (@deep - @shallow)
+}

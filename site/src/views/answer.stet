@@ -2,6 +2,7 @@
 import ../entry/form { Estimate }
 import ../rules/plan { Style }
 import ../worksheet
+import ./cross_section { CrossSection }
 import ./totals { Totals }
 import ./wording
 
@@ -9,6 +10,11 @@ pub view Answer() {
   <div class="answer" id="plan" tabindex="-1">
     if worksheet.estimate is some(estimate) {
       <Summary estimate={estimate}/>
+      <CrossSection
+        plan={estimate.plan}
+        units={estimate.units}
+        drop={estimate.plan.drops.first() else 0}
+      />
       if not estimate.plan.drops.is_empty() { <Totals estimate={estimate}/> }
     } else {
       <Unfinished/>

@@ -1,0 +1,95 @@
+// The pool from the side. Everything is placed by its percentage of the pool's length and depth,
+// so the picture stretches to fit any screen while its labels keep their size.
+import ../entry/units { Units }
+import ../rules/measures { Depth, Length }
+import ../rules/plan { Plan }
+import ../rules/shape { Shape }
+import ./scenery { Duck, Ladder, Parasol }
+import ./wording
+
+fn along(shape: Shape, distance: Length) -> F64 { percentage(distance, shape.length) }
+fn down(shape: Shape, depth: Depth) -> F64 { percentage(depth, shape.deep) }
+fn percentage(part: Int, whole: Int) -> F64 { (F64(part) * 10_000.0 / F64(whole)).round() / 100.0 }
+
+// The water is drawn lowered by `drop`.
+pub view CrossSection(plan: Plan, units: Units, drop: Depth) {
+  shape = plan.job.pool.shape
+
+  <div class="scene">
+    <div class="basin">
+      <Parasol class="parasol"/>
+      <Shell shape={shape} drop={drop}/>
+      <Ladder class="ladder"/>
+      <Waterlines plan={plan} units={units}/>
+      <div
+        class="duck"
+        style.top="{down(shape, drop)}%"
+        style.left="{40.0 + 0.6 * along(shape, shape.bare_length(drop))}%"
+      >
+        <Duck/>
+      </div>
+    </div>
+    <FloorLabels shape={shape} units={units}/>
+  </div>
+}
+
+view Shell(shape: Shape, drop: Depth) {
+  (brink, foot) = (along(shape, shape.shelf), along(shape, shape.shelf + shape.slope))
+  shallow = down(shape, shape.shallow)
+
+  <svg class="walls" viewBox="0 0 100 100" preserveAspectRatio="none" aria-hidden="true">
+    <polyline points="0,0 0,{shallow} {brink},{shallow} {foot},100 100,100 100,0"/>
+  </svg>
+  <div
+    class="tiles"
+    style.clip-path="polygon(0 0, 0 {shallow}%, {brink}% {shallow}%, {foot}% 100%, 100% 100%, 100% 0)"
+  >
+    <div class="water" style.top="{down(shape, drop)}%"></div>
+  </div>
+}
+
+// The first waterline's label hangs below it, and that of a shorter last drain stands above, so
+// the two can't overlap however close they are.
+view Waterlines(plan: Plan, units: Units) {
+  shape = plan.job.pool.shape
+
+  for line in plan.waterlines() {
+    <div
+      class="waterline"
+      class.shorter={line.first > 1}
+      style.top="{down(shape, line.drop)}%"
+      style.left="{along(shape, shape.bare_length(line.drop))}%"
+    >
+      <span>"{wording.drain_numbers(line)}: {units.show(:drop, line.drop)}"</span>
+    </div>
+  }
+  <div class="limit" style.top="{down(shape, plan.job.limit)}%">
+    <span>"Limit: {units.show(:drop, plan.job.limit)}"</span>
+  </div>
+}
+
+view FloorLabels(shape: Shape, units: Units) {
+  <ul class="floor">
+    <FloorLabel
+      length={shape.shelf}
+      shape={shape}
+      units={units}
+      name="{units.show(:distance, shape.shallow)} deep"
+    />
+    <FloorLabel length={shape.slope} shape={shape} units={units} name="Slope"/>
+    <FloorLabel
+      length={shape.length - shape.shelf - shape.slope}
+      shape={shape}
+      units={units}
+      name="{units.show(:distance, shape.deep)} deep"
+    />
+  </ul>
+}
+
+view FloorLabel(name: Str, length: Length, shape: Shape, units: Units) {
+  if length > 0 {
+    <li style.flex-grow={along(shape, length)}>
+      <b>{name}</b>" for {units.show(:distance, length)}"
+    </li>
+  }
+}

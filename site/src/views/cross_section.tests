@@ -1,0 +1,43 @@
+import test_tabs { BrowserTab, css, open_tab }
+import ./styles { style_of }
+
+with test_tabs
+
+fn top_and_left(tab: BrowserTab, selector: Str) -> (Text, Text) {
+  (style_of(tab, selector, "top"), style_of(tab, selector, "left"))
+}
+
+test "the floor is drawn from the pool's measurements" {
+  tab = open_tab("/")
+  expect tab.attribute(css(".walls polyline"), "points")
+    == "0,0 0,43.75 33.33,43.75 75,100 100,100 100,0"
+  expect style_of(tab, ".tiles", "clip-path").contains("43.75%, 33.33% 43.75%, 75% 100%")
+  expect tab.texts(css(".floor li"))
+    == ["3.5 ft deep for 20 ft", "Slope for 25 ft", "8 ft deep for 15 ft"]
+
+  tab.type("Shallow depth", "8")
+  expect tab.attribute(css(".walls polyline"), "points") == "0,0 0,100 0,100 0,100 100,100 100,0"
+  expect tab.texts(css(".floor li")) == ["8 ft deep for 60 ft"]
+}
+
+test "each waterline and the limit are drawn at their own depths" {
+  tab = open_tab("/")
+  expect tab.texts(css(".waterline")) == ["Drains 1–3: 24 in", "Drain 4: 11 in"]
+  expect top_and_left(tab, ".waterline:not(.shorter)") == ("25%", "0%")
+  expect top_and_left(tab, ".waterline.shorter") == ("11.46%", "0%")
+
+  tab.click("Equal drains")
+  expect tab.texts(css(".waterline, .limit")) == ["Drains 1–4: 21 in", "Limit: 24 in"]
+  expect top_and_left(tab, ".waterline") == ("21.88%", "0%")
+  expect style_of(tab, ".limit", "top") == "25%"
+}
+
+test "a waterline below the shallow floor starts where it meets the slope" {
+  tab = open_tab("/")
+  tab.type("Deepest safe drain", "72")
+
+  // At most 2,210.6 cubic feet may stay. A drop of 58.5 in leaves 2,220, and one of 59 leaves
+  // 2,180.
+  expect tab.texts(css(".waterline")) == ["Drain 1: 59 in"]
+  expect top_and_left(tab, ".waterline") == ("61.46%", "46.45%")
+}
