@@ -1,6 +1,6 @@
 // The drains to make, and what they do for each reading.
 import json { Json }
-import ./dilution { Reading, after_each, level_after, never_reaches_the_tap }
+import ./dilution { Reading, after_each, diluted, level_after, never_reaches_the_tap }
 import ./job { DrainCount, Job, Mineral, deepest_drains_do_the_job }
 import ./measures { Depth, Level }
 import ./pool { deeper_leaves_less }
@@ -49,9 +49,19 @@ fn lay_out(style: Style, count: DrainCount, limit: Depth, drop: Depth) -> List<D
   }
 }
 
-// A reading's level after the first `refills` of the plan's drains have been refilled.
-pub fn Plan.level_after(self, reading: Reading, refills: Int) -> Level {
-  level_after(@job.pool, reading, @drops[..refills])
+// A reading's level today, and then after each refill.
+pub fn Plan.levels(self, reading: Reading) -> List<Level> {
+  claim result.size == @drops.size + 1
+  claim every done in 0..result.size {
+    result[done] == after_each(@job.pool, reading, @drops[..done])
+  }
+
+  var levels: List<Level> = [reading.now]
+  for index, drop in @drops {
+    levels.push(diluted(@job.pool, levels[index], reading.tap, drop))
+  }
+
+  levels
 }
 
 pub fn Plan.final_level(self, reading: Reading) -> Level { level_after(@job.pool, reading, @drops) }

@@ -2,19 +2,15 @@
 import ../entry/form { Estimate }
 import ../rules/plan { Style }
 import ../worksheet
-import ./cross_section { CrossSection }
 import ./totals { Totals }
+import ./walkthrough { Walkthrough }
 import ./wording
 
 pub view Answer() {
   <div class="answer" id="plan" tabindex="-1">
     if worksheet.estimate is some(estimate) {
       <Summary estimate={estimate}/>
-      <CrossSection
-        plan={estimate.plan}
-        units={estimate.units}
-        drop={estimate.plan.drops.first() else 0}
-      />
+      <Walkthrough estimate={estimate}/>
       if not estimate.plan.drops.is_empty() { <Totals estimate={estimate}/> }
     } else {
       <Unfinished/>

@@ -45,6 +45,7 @@
 }
 
 .water { position: absolute; inset: 0; background: linear-gradient(var(--water-top), var(--water-bottom)); transition: top var(--move) }
+.cloud { height: 100%; background: #b4d3b880; transition: opacity var(--move) }
 
 .waterline, .limit { position: absolute; right: 0; margin-top: -1px; font-size: .8rem; font-weight: 600; white-space: nowrap }
 .waterline span, .limit span { position: absolute; z-index: 1; top: .25rem; padding: .1rem .5rem; border-radius: 1rem; color: white }

@@ -11,14 +11,14 @@ fn along(shape: Shape, distance: Length) -> F64 { percentage(distance, shape.len
 fn down(shape: Shape, depth: Depth) -> F64 { percentage(depth, shape.deep) }
 fn percentage(part: Int, whole: Int) -> F64 { (F64(part) * 10_000.0 / F64(whole)).round() / 100.0 }
 
-// The water is drawn lowered by `drop`.
-pub view CrossSection(plan: Plan, units: Units, drop: Depth) {
+// The water is drawn lowered by `drop`, and its `cloudiness` is from 0 to 1.
+pub view CrossSection(plan: Plan, units: Units, drop: Depth, cloudiness: F64) {
   shape = plan.job.pool.shape
 
   <div class="scene">
     <div class="basin">
       <Parasol class="parasol"/>
-      <Shell shape={shape} drop={drop}/>
+      <Shell shape={shape} drop={drop} cloudiness={cloudiness}/>
       <Ladder class="ladder"/>
       <Waterlines plan={plan} units={units}/>
       <div
@@ -33,7 +33,7 @@ pub view CrossSection(plan: Plan, units: Units, drop: Depth) {
   </div>
 }
 
-view Shell(shape: Shape, drop: Depth) {
+view Shell(shape: Shape, drop: Depth, cloudiness: F64) {
   (brink, foot) = (along(shape, shape.shelf), along(shape, shape.shelf + shape.slope))
   shallow = down(shape, shape.shallow)
 
@@ -44,7 +44,9 @@ view Shell(shape: Shape, drop: Depth) {
     class="tiles"
     style.clip-path="polygon(0 0, 0 {shallow}%, {brink}% {shallow}%, {foot}% 100%, 100% 100%, 100% 0)"
   >
-    <div class="water" style.top="{down(shape, drop)}%"></div>
+    <div class="water" style.top="{down(shape, drop)}%">
+      <div class="cloud" style.opacity={cloudiness}></div>
+    </div>
   </div>
 }
 
