@@ -2,6 +2,7 @@
 import ../entry/form { Estimate }
 import ../rules/plan { Style }
 import ../worksheet
+import ./charts { Charts }
 import ./totals { Totals }
 import ./walkthrough { Walkthrough }
 import ./wording
@@ -12,6 +13,7 @@ pub view Answer() {
       <Summary estimate={estimate}/>
       <Walkthrough estimate={estimate}/>
       if not estimate.plan.drops.is_empty() { <Totals estimate={estimate}/> }
+      <Charts plan={estimate.plan}/>
     } else {
       <Unfinished/>
     }

@@ -1,0 +1,39 @@
+import test_tabs { css, open_tab }
+import ./styles { style_of }
+
+with test_tabs
+
+// A drain of 24 in keeps 57/89 of the example's water, and one of 11 in keeps 223/267.
+test "each chart has a bar for today and for each refill" {
+  tab = open_tab("/")
+  expect tab.texts(css("#chart-calcium ol b")) == ["950", "674", "496", "383", "349"]
+  expect tab.texts(css("#chart-stabilizer ol b")) == ["160", "103", "66", "43", "36"]
+  expect tab.texts(css("#chart-stabilizer .over small")) == ["Today", "Refill 1", "Refill 2"]
+  expect tab.texts(css("#chart-calcium .badge")) == ["Governs", "Reaches its target"]
+  expect tab.texts(css("#chart-stabilizer .badge")) == ["Reaches its target"]
+  expect tab.is_visible("Calcium falls from 950 to 349 ppm, which meets its target of 350.")
+}
+
+test "the bars, the target and the tap water share one scale" {
+  tab = open_tab("/")
+  expect style_of(tab, "#chart-calcium ol li:nth-child(2)", "height") == "70.8%"
+  expect style_of(tab, "#chart-calcium .target", "bottom") == "36.8%"
+  expect style_of(tab, "#chart-calcium .tap", "height") == "18.9%"
+  expect tab.texts(css("#chart-calcium .legend li")) == ["Target 350 ppm", "Tap water 180 ppm"]
+}
+
+test "a level a hair above the tap water's isn't rounded down onto its target" {
+  tab = open_tab("/")
+  tab.type("Calcium in the pool", "181")
+  tab.type("Calcium target", "180")
+  expect tab.texts(css("#chart-calcium ol b")) == ["181", "181", "181", "181"]
+  expect tab.texts(css("#chart-calcium .badge")) == ["Out of reach"]
+}
+
+test "a pool with no stabilizer at all still has a chart" {
+  tab = open_tab("/")
+  tab.type("Stabilizer in the pool", "0")
+  tab.type("Stabilizer target", "0")
+  expect tab.texts(css("#chart-stabilizer .badge")) == ["Already on target"]
+  expect tab.is_visible("Stabilizer is at 0 ppm, which is within its target of 0.")
+}
