@@ -3,6 +3,7 @@ import ../entry/form { Estimate }
 import ../rules/plan { Style }
 import ../worksheet
 import ./charts { Charts }
+import ./schedule { Schedule }
 import ./totals { Totals }
 import ./walkthrough { Walkthrough }
 import ./wording
@@ -14,6 +15,7 @@ pub view Answer() {
       <Walkthrough estimate={estimate}/>
       if not estimate.plan.drops.is_empty() { <Totals estimate={estimate}/> }
       <Charts plan={estimate.plan}/>
+      if not estimate.plan.drops.is_empty() { <Schedule estimate={estimate}/> }
     } else {
       <Unfinished/>
     }

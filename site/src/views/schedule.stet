@@ -1,0 +1,94 @@
+// The plan as a table to work from, with a row for each drain.
+import fields
+import extra/data_table
+import ../entry/form { Estimate }
+import ../entry/units { dollars, hours }
+import ../rules/dilution { Reading }
+import ../rules/plan { Plan }
+import ../rules/supplies { salt_lost, salt_to_add }
+import ./wording
+
+data Row {
+  drain: Text,
+  drop: Text,
+  water: Text,
+  time: Text,
+  cost: Text,
+  calcium: Text,
+  stabilizer: Text,
+  salt: Text,
+}
+
+Row is fields.Fields
+
+pub view Schedule(estimate: Estimate) {
+  live drains = data_table.table(
+    rows(estimate),
+    row => row.drain,
+    columns(estimate.salt is not none),
+    is_paged: false,
+  )
+
+  <section class="panel">
+    <h3>"Drain by drain"</h3>
+    <data_table.Table table={@drains} label="Drains" class="in-pane"/>
+    <small class="muted">
+      "Levels are in ppm after the refill has mixed in, and are rounded up."
+    </small>
+    if estimate.salt is some(salt) { <p id="salt-advice">{salt_advice(estimate, salt)}</p> }
+  </section>
+}
+
+fn columns(has_salt: Bool) -> List<data_table.Column> {
+  var shown: List<data_table.Column> = [
+    data_table.column("drain", "Step", sortable: false),
+    figures("drop", "Lower by"),
+    figures("water", "Water"),
+    figures("time", "Refill time"),
+    figures("cost", "Cost"),
+    figures("calcium", "Calcium"),
+    figures("stabilizer", "Stabilizer"),
+  ]
+  if has_salt { shown.push(figures("salt", "Salt")) }
+  shown
+}
+
+fn figures(field: Str, label: Str) -> data_table.Column {
+  data_table.column(field, label, sortable: false, numeric: true)
+}
+
+fn rows(estimate: Estimate) -> List<Row> {
+  plan = estimate.plan
+  calcium = forecasts(plan, plan.job.calcium)
+  stabilizer = forecasts(plan, plan.job.stabilizer)
+  salt = estimate.salt.map(reading => forecasts(plan, reading))
+
+  List.filled_by(plan.drops.size, index => {
+    water = plan.job.pool.water_drained(plan.drops[index])
+    Row {
+      drain: "Drain {index + 1}",
+      drop: estimate.units.show(:drop, plan.drops[index]),
+      water: estimate.units.volume(water),
+      time: hours(estimate.tap.minutes_to_fill(water)),
+      cost: dollars(estimate.tap.cents_for(water)),
+      calcium: calcium[index],
+      stabilizer: stabilizer[index],
+      salt: if salt is some(levels) { levels[index] } else { "" },
+    }
+  })
+}
+
+fn forecasts(plan: Plan, reading: Reading) -> List<Text> {
+  plan.levels(reading)[1..].map(level => wording.forecast(level, reading))
+}
+
+fn salt_advice(estimate: Estimate, salt: Reading) -> Text {
+  (lost, needed) = (salt_lost(estimate.plan, salt), salt_to_add(estimate.plan, salt))
+  loss = "The pool loses {estimate.units.weight(lost)} of salt."
+  target = wording.exact(salt.target)
+  if estimate.units.whole_weight(needed) == 0 {
+    return "{loss} None has to be added to reach {target} ppm."
+  }
+
+  "{loss} Add {estimate.units.weight(needed)} after the last refill, to bring it to {target} ppm."
+}

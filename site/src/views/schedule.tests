@@ -1,0 +1,43 @@
+import test_tabs { BrowserTab, css, open_tab }
+
+with test_tabs
+
+fn rows_shown(tab: BrowserTab) -> List<Text> {
+  cells = tab.texts(css("tbody td")).filter(cell => not cell.is_empty())
+  var shown = List<Text>()
+  for row in cells.chunks(tab.count(css("thead th"))) { shown.push(row.join(" | ")) }
+  shown
+}
+
+test "each drain has its depth, water, time, cost and levels" {
+  tab = open_tab("/")
+  expect tab.texts(css("thead th")).join(" | ")
+    == "Step | Lower by | Water | Refill time | Cost | Calcium | Stabilizer | Salt"
+  expect rows_shown(tab) == [
+    "Drain 1 | 24 in | 26,930 gal | 22 h 27 min | $175.04 | 674 | 103 | 2,122",
+    "Drain 2 | 24 in | 26,930 gal | 22 h 27 min | $175.04 | 496 | 66 | 1,431",
+    "Drain 3 | 24 in | 26,930 gal | 22 h 27 min | $175.04 | 383 | 43 | 989",
+    "Drain 4 | 11 in | 12,343 gal | 10 h 18 min | $80.23 | 349 | 36 | 859",
+  ]
+}
+
+test "a drain below the shallow floor takes only the water that's really there" {
+  tab = open_tab("/")
+  tab.click("It's a saltwater pool")
+  tab.type("Deepest safe drain", "72")
+
+  // Over the whole surface, 59 in would be 66,203 gallons.
+  expect rows_shown(tab) == ["Drain 1 | 59 in | 58,593 gal | 48 h 50 min | $380.85 | 348 | 35"]
+  expect tab.count(css("#salt-advice")) == 0
+}
+
+test "the salt that's lost is told apart from the salt to add" {
+  tab = open_tab("/")
+  tab.type("Salt target", "3400")
+  expect tab.texts(css("#salt-advice")) == [
+    "The pool loses 1,464 lb of salt. Add 1,589 lb after the last refill, to bring it to 3,400 ppm.",
+  ]
+  tab.type("Salt target", "800")
+  expect tab.texts(css("#salt-advice"))
+    == ["The pool loses 1,464 lb of salt. None has to be added to reach 800 ppm."]
+}
