@@ -41,20 +41,20 @@ pub view Schedule(estimate: Estimate) {
 
 fn columns(has_salt: Bool) -> List<data_table.Column> {
   var shown: List<data_table.Column> = [
-    data_table.column("drain", "Step", sortable: false),
-    figures("drop", "Lower by"),
-    figures("water", "Water"),
-    figures("time", "Refill time"),
-    figures("cost", "Cost"),
-    figures("calcium", "Calcium"),
-    figures("stabilizer", "Stabilizer"),
+    data_table.column("drain", "Step", sortable: false, width: 80),
+    figures("drop", "Lower by", 92),
+    figures("water", "Water", 104),
+    figures("time", "Refill time", 108),
+    figures("cost", "Cost", 92),
+    figures("calcium", "Calcium", 80),
+    figures("stabilizer", "Stabilizer", 88),
   ]
-  if has_salt { shown.push(figures("salt", "Salt")) }
+  if has_salt { shown.push(figures("salt", "Salt", 68)) }
   shown
 }
 
-fn figures(field: Str, label: Str) -> data_table.Column {
-  data_table.column(field, label, sortable: false, numeric: true)
+fn figures(field: Str, label: Str, width: data_table.Width) -> data_table.Column {
+  data_table.column(field, label, sortable: false, width: width, numeric: true)
 }
 
 fn rows(estimate: Estimate) -> List<Row> {

@@ -41,3 +41,11 @@ test "the salt that's lost is told apart from the salt to add" {
   expect tab.texts(css("#salt-advice"))
     == ["The pool loses 1,464 lb of salt. None has to be added to reach 800 ppm."]
 }
+
+test "no column is cut off, at any width of window" {
+  tab = open_tab("/")
+  for width in [320, 390, 700, 768, 1024, 1150, 1200, 1280, 1400] {
+    tab.resize(width, 800)
+    expect (width, tab.overflows_horizontally(css(".in-pane"))) == (width, false)
+  }
+}
