@@ -2,6 +2,7 @@
 import ../entry/form { Estimate }
 import ../rules/plan { Style }
 import ../worksheet
+import ./cautions { BareFloorWarning, Cautions }
 import ./charts { Charts }
 import ./schedule { Schedule }
 import ./totals { Totals }
@@ -11,15 +12,25 @@ import ./wording
 pub view Answer() {
   <div class="answer" id="plan" tabindex="-1">
     if worksheet.estimate is some(estimate) {
-      <Summary estimate={estimate}/>
-      <Walkthrough estimate={estimate}/>
-      if not estimate.plan.drops.is_empty() { <Totals estimate={estimate}/> }
-      <Charts plan={estimate.plan}/>
-      if not estimate.plan.drops.is_empty() { <Schedule estimate={estimate}/> }
+      <Results estimate={estimate}/>
     } else {
       <Unfinished/>
     }
   </div>
+}
+
+view Results(estimate: Estimate) {
+  live has_drains = not estimate.plan.drops.is_empty()
+
+  <Summary estimate={estimate}/>
+  <BareFloorWarning estimate={estimate}/>
+  <Walkthrough estimate={estimate}/>
+  if @has_drains { <Totals estimate={estimate}/> }
+  <Charts plan={estimate.plan}/>
+  if @has_drains {
+    <Schedule estimate={estimate}/>
+    <Cautions/>
+  }
 }
 
 view Summary(estimate: Estimate) {

@@ -1,0 +1,37 @@
+// What the arithmetic can't decide for the caretaker.
+import ../entry/form { Estimate }
+
+pub view BareFloorWarning(estimate: Estimate) {
+  deepest = estimate.plan.drops.max() else return
+  shape = estimate.plan.job.pool.shape
+
+  if deepest >= shape.shallow {
+    <p class="alert warning">
+      "Lowering the water {estimate.units.show(:drop, deepest)} uncovers the shallow floor. A vinyl liner can shift or shrink when it's bare, and plaster can crack in the sun."
+    </p>
+  }
+}
+
+pub view Cautions() {
+  <section class="panel">
+    <h3>"Before you start"</h3>
+    <ul>
+      <li>
+        <b>"The limit is your call."</b>
+        " Groundwater can lift or crack a lowered pool, and this page can't tell you what's safe."
+      </li>
+      <li>
+        <b>"Protect the equipment."</b>
+        " Turn off the pump, the heater, the lights and any autofill before the water drops."
+      </li>
+      <li>
+        <b>"Ask where the water may go."</b>
+        " Many towns keep salty or chlorinated water out of storm drains."
+      </li>
+      <li>
+        <b>"Mix, and then test again."</b>
+        " Circulate for a day after each refill. Enter the new readings here to plan the rest."
+      </li>
+    </ul>
+  </section>
+}
