@@ -25,3 +25,8 @@ main { display: grid; grid-template-columns: minmax(0, 1fr); min-height: 100dvh;
   main { grid-template-columns: 25rem minmax(0, 1fr) }
   .sidebar { position: sticky; top: 0; height: 100dvh; overflow-y: auto; border-right: 1px solid var(--border) }
 }
+
+@media print {
+  :root { --page: white }
+  .sidebar, .screen-only { display: none }
+}

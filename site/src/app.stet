@@ -1,5 +1,6 @@
 // A calculator for diluting a pool's minerals by partial drains.
 import site
+import widgets/toasts
 import ./views/answer { Answer }
 import ./views/questions { Questions }
 
@@ -18,4 +19,5 @@ view Page() {
     </div>
     <Answer/>
   </main>
+  <toasts.ToastList/>
 }

@@ -1,4 +1,5 @@
 .answer { display: grid; grid-template-columns: minmax(0, 1fr); gap: 1rem; align-content: start; width: 100%; max-width: 66rem; margin-inline: auto; padding: 1.5rem clamp(.75rem, 2.5vw, 2rem) 2.5rem; outline: none }
+.topline { display: flex; flex-wrap: wrap; align-items: center; justify-content: space-between; margin-block: -.25rem -.85rem; color: var(--primary-text); font-weight: 600 }
 header { display: flex; flex-wrap: wrap; gap: .75rem 1.5rem; align-items: end; justify-content: space-between }
 .summary { display: grid; gap: .25rem }
 .summary h2 { font: 700 clamp(1.8rem, 4vw, 2.6rem) / 1.15 var(--font-heading) }

@@ -5,6 +5,7 @@ import ../worksheet
 import ./cautions { BareFloorWarning, Cautions }
 import ./charts { Charts }
 import ./schedule { Schedule }
+import ./sharing { Sharing }
 import ./totals { Totals }
 import ./walkthrough { Walkthrough }
 import ./wording
@@ -34,6 +35,10 @@ view Results(estimate: Estimate) {
 }
 
 view Summary(estimate: Estimate) {
+  <div class="topline">
+    <p>"The plan for {estimate.units.volume(estimate.plan.job.pool.volume())}"</p>
+    <Sharing estimate={estimate}/>
+  </div>
   <header>
     <div class="summary" role="status">
       <h2>{wording.headline(estimate.plan)}</h2>
@@ -55,7 +60,7 @@ table style_label(style: Style) -> Str {
 }
 
 view StyleChoice() {
-  <div class="segmented" role="group" aria-label="How to share out the drains">
+  <div class="segmented screen-only" role="group" aria-label="How to share out the drains">
     for style in Style.all {
       <button aria-pressed={style == worksheet.current.style} on.click={worksheet.set_style(style)}>
         {style_label(style)}

@@ -1,0 +1,51 @@
+// Ways to take the plan to the pool's edge, or to the board.
+import icons { Icon }
+import widgets/toasts
+import ../entry/form { Estimate }
+import ../entry/units { dollars, hours }
+import ../rules/job { Mineral }
+import ../rules/supplies { salt_to_add, total_water }
+import ./wording
+
+pub view Sharing(estimate: Estimate) {
+  <div class="row screen-only">
+    <button class="ghost small" on.click={copy_text(plain_text(estimate))}>
+      <Icon name={icons.clipboard}/>"Copy plan"
+    </button>
+    <button class="ghost small" on.click={Window.print()}>
+      <Icon name={icons.printer}/>"Print"
+    </button>
+  </div>
+}
+
+action copy_text(text: Text) {
+  skip if running
+
+  if await Clipboard.write(text) {
+    toasts.show("Copied. You can paste it in a message.", kind: :success)
+  } else {
+    toasts.show("This browser wouldn't copy it.", kind: :error)
+  }
+}
+
+fn plain_text(estimate: Estimate) -> Text {
+  (plan, units) = (estimate.plan, estimate.units)
+  var lines: List<Text> = [
+    "{wording.headline(plan)}.",
+    "The pool holds {units.volume(plan.job.pool.volume())}, and may be lowered {units.show(:drop, plan.job.limit)} at most.",
+  ]
+  for mineral in Mineral.all { lines.push(wording.outlook(plan, mineral)) }
+  if plan.drops.is_empty() { return lines.join("\n") }
+
+  water = total_water(plan)
+  lines.push(wording.what_governs(plan.job))
+  lines.push(wording.instruction(plan, units))
+  lines.push("Fresh water: {units.volume(water)}")
+  lines.push("Refill time: {hours(estimate.tap.minutes_to_fill(water))}")
+  lines.push("Water cost: {dollars(estimate.tap.cents_for(water))}")
+  if estimate.salt is some(salt) {
+    lines.push("Salt to add after the last refill: {units.weight(salt_to_add(plan, salt))}")
+  }
+
+  lines.join("\n")
+}

@@ -1,0 +1,36 @@
+import test_tabs { css, open_tab }
+
+with test_tabs
+
+test "the copied plan says what the page does" {
+  tab = open_tab("/")
+  tab.click("Copy plan")
+  expect tab.copied() == """
+    Drain and refill 4 times.
+    The pool holds 74,899 gal, and may be lowered 24 in at most.
+    Calcium falls from 950 to 349 ppm, which meets its target of 350.
+    Stabilizer falls from 160 to 36 ppm, which meets its target of 50.
+    Calcium governs: it needs 4 drains, where stabilizer needs 3.
+    Lower the water 24 in for drains 1–3, and 11 in for drain 4.
+    Fresh water: 93,132 gal
+    Refill time: 77 h 37 min
+    Water cost: $605.36
+    Salt to add after the last refill: 1,464 lb
+    """
+}
+
+test "the copied plan doesn't leave out a target that's missed" {
+  tab = open_tab("/")
+  tab.type("Calcium target", "180")
+  tab.click("Copy plan")
+  expect tab.copied()?.contains("Calcium can't reach 180 ppm by partial drains") == true
+}
+
+test "a printout has the plan, and no controls" {
+  tab = open_tab("/")
+  controls = ["Length", "Print", "Play", "Equal drains"]
+  expect controls.all(control => tab.is_visible(control))
+  tab.set_printing(true)
+  expect not controls.any(control => tab.is_visible(control))
+  expect tab.is_visible(css(".scene")) and tab.is_visible("Drain by drain")
+}
