@@ -1,5 +1,6 @@
 // The form as it stands, which is saved in the browser, and what follows from it.
 import storage
+import widgets/toasts
 import ./entry/field { Field }
 import ./entry/form { Estimate, Form, OutlineChoice }
 import ./entry/units { Units }
@@ -9,6 +10,7 @@ import ./rules/shape { Shape }
 live saved = storage.slot("pool-worksheet", Form.example())
 
 pub live current = @saved.value
+pub live is_example = @current.entries == Form.example().entries
 pub live problems = @current.problems()
 pub live pool_shape: Shape? = @current.shape() catch _ { none }
 pub live estimate: Estimate? = @current.estimate() catch _ { none }
@@ -22,3 +24,10 @@ pub fn set_units(chosen: Units) { @saved.change(it => it.units = chosen) }
 pub fn set_outline(outline: OutlineChoice) { @saved.change(it => it.outline = outline) }
 pub fn set_has_salt(has_salt: Bool) { @saved.change(it => it.has_salt = has_salt) }
 pub fn set_style(style: Style) { @saved.change(it => it.style = style) }
+
+pub action return_to_example() {
+  overlap if running
+
+  before = @saved.change(it => replace(edit it, Form { ..Form.example(), units: it.units }))
+  if await toasts.show_with_button("The example is back.", "Undo") { @saved.set(before) }
+}

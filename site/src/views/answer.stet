@@ -36,7 +36,11 @@ view Results(estimate: Estimate) {
 
 view Summary(estimate: Estimate) {
   <div class="topline">
-    <p>"The plan for {estimate.units.volume(estimate.plan.job.pool.volume())}"</p>
+    if worksheet.is_example {
+      <p>"An example. Type your own numbers over it."</p>
+    } else {
+      <p>"The plan for your {estimate.units.volume(estimate.plan.job.pool.volume())}"</p>
+    }
     <Sharing estimate={estimate}/>
   </div>
   <header>

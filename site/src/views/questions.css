@@ -1,6 +1,5 @@
 .questions { display: grid; gap: 1.5rem; counter-reset: part }
 section { display: grid; gap: .85rem }
-.segmented { justify-self: start }
 
 h2 { display: flex; align-items: center; gap: .6rem; font-size: 1.15rem }
 h2::before {

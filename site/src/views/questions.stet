@@ -7,7 +7,16 @@ import ./inputs { LabeledInput, ReadingInputs }
 
 pub view Questions() {
   <div class="questions">
-    <UnitsChoice/>
+    <div class="row">
+      <UnitsChoice/>
+      <button
+        class="ghost end"
+        disabled={worksheet.is_example}
+        on.click={worksheet.return_to_example()}
+      >
+        "Reset"
+      </button>
+    </div>
     <PoolQuestions/>
     <WaterQuestions/>
     <WorkQuestions/>

@@ -50,6 +50,18 @@ test "a length that's too long in meters still looks too long in feet" {
   expect tab.texts(css("small.danger")) == ["Enter at most 500 ft."]
 }
 
+test "Reset brings back the example, and Undo brings back what was typed" {
+  tab = open_tab("/")
+  tab.type("Width", "15")
+  expect tab.is_visible("The plan for your 37,449 gal")
+  tab.click("Reset")
+  expect tab.value("Width") == "30" and tab.is_disabled("Reset")
+  expect tab.is_visible("An example. Type your own numbers over it.")
+  tab.click("Undo")
+  tab.reload()
+  expect tab.value("Width") == "15"
+}
+
 test "a half-filled form survives a reload, and shows in another tab" {
   tab = open_tab("/")
   tab.type("Length", "75")
