@@ -1,7 +1,7 @@
 // A calculator for diluting a pool's minerals by partial drains.
 import site
 import widgets/toasts
-import ./views/answer { Answer }
+import ./views/answer { Answer, JumpToAnswer }
 import ./views/questions { Questions }
 
 const config = site.Config { base: "./" }
@@ -16,6 +16,7 @@ view Page() {
         </p>
       </header>
       <Questions/>
+      <JumpToAnswer/>
     </div>
     <Answer/>
   </main>

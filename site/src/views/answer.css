@@ -5,3 +5,9 @@ header { display: flex; flex-wrap: wrap; gap: .75rem 1.5rem; align-items: end; j
 .summary h2 { font: 700 clamp(1.8rem, 4vw, 2.6rem) / 1.15 var(--font-heading) }
 .instruction { font-size: 1.15rem }
 .unfinished li { margin-block: .4rem }
+
+.jump { position: sticky; bottom: .75rem; justify-content: space-between; width: 100%; min-height: 3rem; box-shadow: 0 4px 18px #0005 }
+
+@media (min-width: 60rem) {
+  .jump { display: none }
+}

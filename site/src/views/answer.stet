@@ -20,6 +20,27 @@ pub view Answer() {
   </div>
 }
 
+// On a phone the plan is below the form, so this keeps its gist in sight during typing.
+pub view JumpToAnswer() {
+  fn jump() {
+    Window.focus("plan")
+    Window.scroll_to("plan")
+  }
+
+  <button class="primary jump" on.click={jump()}>
+    if worksheet.estimate is some(estimate) {
+      <b>{wording.headline(estimate.plan)}</b>
+      is_complete = wording.missed_targets(estimate.plan).is_empty()
+      <span>
+        if is_complete { "See the plan ↓" } else { "A target is missed ↓" }
+      </span>
+    } else {
+      <b>"No plan yet"</b>
+      <span>"See why ↓"</span>
+    }
+  </button>
+}
+
 view Results(estimate: Estimate) {
   live has_drains = not estimate.plan.drops.is_empty()
 
