@@ -12,7 +12,7 @@ view Page() {
       <header>
         <h1>"Drain and Refill the Pool"</h1>
         <p class="muted">
-          "Too much calcium or stabilizer? Find how far to lower the water, and how many times."
+          "Too much calcium or stabilizer? Enter your pool's numbers to find how far to lower the water, and how many times."
         </p>
       </header>
       <Questions/>

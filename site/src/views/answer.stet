@@ -4,6 +4,7 @@ import ../rules/plan { Style }
 import ../worksheet
 import ./cautions { BareFloorWarning, Cautions }
 import ./charts { Charts }
+import ./scenery { Duck }
 import ./schedule { Schedule }
 import ./sharing { Sharing }
 import ./totals { Totals }
@@ -58,7 +59,7 @@ view Results(estimate: Estimate) {
 view Summary(estimate: Estimate) {
   <div class="topline">
     if worksheet.is_example {
-      <p>"An example. Type your own numbers over it."</p>
+      <p>"This pool is an example"</p>
     } else {
       <p>"The plan for your {estimate.units.volume(estimate.plan.job.pool.volume())}"</p>
     }
@@ -96,6 +97,7 @@ view StyleChoice() {
 
 view Unfinished() {
   <section class="panel unfinished">
+    <div class="stranded"><Duck/></div>
     <h2>"The plan needs a little more"</h2>
     <ul>
       for problem in worksheet.problems {

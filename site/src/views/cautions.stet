@@ -29,8 +29,16 @@ pub view Cautions() {
         " Many towns keep salty or chlorinated water out of storm drains."
       </li>
       <li>
+        <b>"Close the pool."</b>
+        " Keep swimmers out until it's full again, since its depth marks will be wrong."
+      </li>
+      <li>
         <b>"Mix, and then test again."</b>
         " Circulate for a day after each refill. Enter the new readings here to plan the rest."
+      </li>
+      <li>
+        <b>"Rebalance at the end."</b>
+        " Chlorine is diluted too, and the reading that doesn't govern may end too low."
       </li>
     </ul>
   </section>

@@ -38,8 +38,14 @@ view Chart(plan: Plan, mineral: Mineral) {
       <li class="target-key">"Target {wording.exact(@reading.target)} ppm"</li>
       <li class="tap-key">"Tap water {wording.exact(@reading.tap)} ppm"</li>
     </ul>
-    // A target that's missed is explained at the top of the plan instead.
-    if @is_met { <p>{wording.outlook(plan, mineral)}</p> }
+    if @is_met {
+      <p>{wording.outlook(plan, mineral)}</p>
+    } else {
+      // The reason for the miss is given at the top of the plan.
+      <p>
+        "{mineral.label} is left at {wording.forecast(plan.final_level(@reading), @reading)} ppm."
+      </p>
+    }
   </section>
 }
 

@@ -28,6 +28,7 @@ test "a level a hair above the tap water's isn't rounded down onto its target" {
   tab.type("Calcium target", "180")
   expect tab.texts(css("#chart-calcium ol b")) == ["181", "181", "181", "181"]
   expect tab.texts(css("#chart-calcium .badge")) == ["Out of reach"]
+  expect tab.is_visible("Calcium is left at 181 ppm.")
 }
 
 test "a pool with no stabilizer at all still has a chart" {

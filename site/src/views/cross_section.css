@@ -62,7 +62,6 @@
 
 .floor { display: flex; gap: 3px; margin: 1.25rem 0 0; padding: 0; list-style: none; color: var(--earth-text); font-size: .8rem }
 .floor li { flex-basis: 0; min-width: 4.25rem; margin: 0; padding-top: .2rem; border-top: 2px solid #a88d5c; text-align: center }
-.floor b { white-space: nowrap }
 
 @media (max-width: 40rem) {
   .floor b { display: block }

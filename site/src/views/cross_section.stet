@@ -71,19 +71,16 @@ view Waterlines(plan: Plan, units: Units) {
 }
 
 view FloorLabels(shape: Shape, units: Units) {
+  (shallow, deep) = (units.show(:distance, shape.shallow), units.show(:distance, shape.deep))
+
   <ul class="floor">
-    <FloorLabel
-      length={shape.shelf}
-      shape={shape}
-      units={units}
-      name="{units.show(:distance, shape.shallow)} deep"
-    />
-    <FloorLabel length={shape.slope} shape={shape} units={units} name="Slope"/>
+    <FloorLabel length={shape.shelf} shape={shape} units={units} name="{shallow} deep"/>
+    <FloorLabel length={shape.slope} shape={shape} units={units} name="{shallow} → {deep}"/>
     <FloorLabel
       length={shape.length - shape.shelf - shape.slope}
       shape={shape}
       units={units}
-      name="{units.show(:distance, shape.deep)} deep"
+      name="{deep} deep"
     />
   </ul>
 }

@@ -15,6 +15,8 @@ h2::before {
   font: 700 .85rem var(--font-sans);
 }
 
+.holds { margin-inline-start: auto }
+
 .outlines { display: grid; grid-template-columns: repeat(4, minmax(0, 1fr)); gap: .4rem }
 .outlines button { flex-direction: column; gap: .2rem; height: auto; padding: .5rem .1rem; font-size: .72rem; white-space: normal }
 .outlines svg { width: 2.75rem; height: 1.75rem; fill: none; stroke: currentColor; stroke-width: 1.5; stroke-linejoin: round }

@@ -19,7 +19,7 @@ pub view Questions() {
     </div>
     <PoolQuestions/>
     <WaterQuestions/>
-    <WorkQuestions/>
+    <RefillQuestions/>
   </div>
 }
 
@@ -45,7 +45,13 @@ table outline_icon(choice: OutlineChoice) -> Str {
 
 view PoolQuestions() {
   <section>
-    <h2>"The pool"</h2>
+    <div class="row">
+      <h2>"The pool"</h2>
+      if worksheet.pool_shape is some(shape) {
+        volume = worksheet.current.units.volume(Pool(shape).volume())
+        <p class="holds">"It holds " <b>{volume}</b></p>
+      }
+    </div>
     <div class="outlines" role="group" aria-label="Shape">
       for choice in OutlineChoice.all {
         <button
@@ -65,13 +71,11 @@ view PoolQuestions() {
         <LabeledInput field={:wing_width} hint="How far it juts out"/>
       }
       <LabeledInput field={:shallow} hint="From the water's surface"/>
-      <LabeledInput field={:deep}/>
+      <LabeledInput field={:deep} hint="At the deepest point"/>
       <LabeledInput field={:shelf} hint="From the wall to the slope"/>
       <LabeledInput field={:slope} hint="Measured along the deck"/>
     </div>
-    if worksheet.pool_shape is some(shape) {
-      <p class="holds">"It holds " <b>{worksheet.current.units.volume(Pool(shape).volume())}</b></p>
-    }
+    <LabeledInput field={:limit} hint="How far the surface may go below its normal level"/>
   </section>
 }
 
@@ -107,10 +111,9 @@ view WaterQuestions() {
   </section>
 }
 
-view WorkQuestions() {
+view RefillQuestions() {
   <section>
-    <h2>"The work"</h2>
-    <LabeledInput field={:limit} hint="How far the surface may go below its normal level"/>
+    <h2>"The refill"</h2>
     <div class="pairs">
       <LabeledInput field={:flow} hint="Time it with a bucket"/>
       <LabeledInput field={:price} hint="With any sewer charge"/>

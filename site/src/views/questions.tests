@@ -56,7 +56,7 @@ test "Reset brings back the example, and Undo brings back what was typed" {
   expect tab.is_visible("The plan for your 37,449 gal")
   tab.click("Reset")
   expect tab.value("Width") == "30" and tab.is_disabled("Reset")
-  expect tab.is_visible("An example. Type your own numbers over it.")
+  expect tab.is_visible("This pool is an example")
   tab.click("Undo")
   tab.reload()
   expect tab.value("Width") == "15"
