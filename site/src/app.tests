@@ -14,3 +14,47 @@ test "on a phone, the page fits and a button leads from the form to the plan" {
   wait(1s)
   expect tab.is_focused(css("#plan")) and 0.0 <= tab.bounding_box(css(".summary")).y < 200.0
 }
+
+test "the largest pool, price and levels can all be shown" {
+  set_time_limit(120s)
+  tab = open_tab("/")
+  tab.click(each("L-shape", "Oval or circle"))
+  for (label, text) in [
+    ("Length", "500"), ("Width", "500"), ("Deep depth", "50"), ("Deepest safe drain", "150"),
+  ] {
+    tab.type(label, text)
+  }
+
+  for label in ["Calcium in the pool", "Salt in the pool", "Salt target"] {
+    tab.type(label, "50,000")
+  }
+
+  tab.type("Calcium target", "180.1")
+  tab.type("Water price", "1000")
+  tab.type("Refill flow", "0.000001")
+  expect tab.count(css(".totals dt")) == 4 and tab.count(css(".badge.success")) == 2
+  expect not tab.overflows_horizontally(css("html"))
+}
+
+test "two tabs that take turns keep each other's entries" {
+  (first, second) = (open_tab("/"), open_tab("/"))
+  first.type("Width", "15")
+  second.type("Water price", "13")
+  wait(1s)
+  expect first.texts(css("#total-cost dt + dd")) == ["$605.36"]
+    and first.value("Water price") == "13"
+  expect second.texts(css("#total-water dt + dd")) == ["46,566 gal"]
+}
+
+test "damaged storage gives way to the example" {
+  tab = open_tab("/")
+  tab.type("Width", "15")
+  tab.store(:local, "pool-worksheet", "not JSON")
+  tab.reload()
+  expect tab.is_visible("This pool is an example")
+}
+
+test "random use doesn't break the page" {
+  set_time_limit(120s)
+  open_tab("/").run_random_steps(60)
+}
