@@ -3,17 +3,23 @@ import ./measures { Depth, Volume, max_slice_volume, max_slices }
 import ./shape { Shape }
 import ./slice { Slice }
 
-pub type Pool { pub readonly shape: Shape, slices: List<Slice> }
+// Every drain needs the full volume, and a curved pool has many slices, so it's only added up once.
+pub type Pool { pub readonly shape: Shape, slices: List<Slice>, full: Volume }
   claim @slices.size <= max_slices
+  claim @full == @slices.sum(part => part.water_left(0))
 
-pub fn Pool.new(shape: Shape) -> Pool { Pool { shape, slices: shape.slices() } }
+pub fn Pool.new(shape: Shape) -> Pool {
+  slices = shape.slices()
+  Pool { shape, slices, full: water_in(slices, 0) }
+}
 
-pub fn Pool.water_left(self, drop: Depth) -> Volume {
-  claim result == @slices.sum(part => part.water_left(drop))
+fn water_in(slices: [Slice], drop: Depth) -> Volume {
+  require slices.size <= max_slices
+  claim result == slices.sum(part => part.water_left(drop))
   claim never panics
 
   var total: i128 = 0
-  for index, part in @slices {
+  for index, part in slices {
     invariant 0 <= total <= index * max_slice_volume
 
     total += part.water_left(drop)
@@ -22,7 +28,9 @@ pub fn Pool.water_left(self, drop: Depth) -> Volume {
   total
 }
 
-pub fn Pool.volume(self) -> Volume { @water_left(0) }
+pub fn Pool.water_left(self, drop: Depth) -> Volume { water_in(@slices, drop) }
+
+pub fn Pool.volume(self) -> Volume { @full }
 
 pub fn Pool.water_drained(self, drop: Depth) -> Volume { @volume() - @water_left(drop) }
 
