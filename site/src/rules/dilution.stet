@@ -26,6 +26,8 @@ fn mix(level: Level, tap: Level, kept: Volume, whole: Volume) -> Level {
 // The level after one drain and its refill.
 pub fn diluted(pool: Pool, level: Level, tap: Level, drop: Depth) -> Level {
   require pool.volume() > 0
+  spec mineral = level * pool.water_left(drop) + tap * (pool.volume() - pool.water_left(drop))
+  claim mineral <= result * pool.volume() < mineral + pool.volume()
   claim never panics
 
   proof deeper_leaves_less(pool, 0, drop)

@@ -99,6 +99,11 @@ pub fn Job.is_governed_by(self, mineral: Mineral) -> Bool {
   count > other_count or (count == other_count and count > 0 and not other.is_stricter_than(mine))
 }
 
+pub proof fn something_governs(job: Job) {
+  require job.drain_count() > 0
+  claim job.is_governed_by(:calcium) or job.is_governed_by(:stabilizer)
+}
+
 // Once a target has been met, further drains for the other reading's sake don't undo that.
 proof fn more_drains_only_help(job: Job, reading: Reading, count: DrainCount, more: DrainCount) {
   require reading.tap <= reading.now and count <= more
