@@ -76,7 +76,5 @@ pub proof fn deeper_dilutes_more(
   require pool.volume() > 0 and tap <= low <= high and drop <= deeper
   claim tap <= diluted(pool, low, tap, deeper) <= diluted(pool, high, tap, drop)
 
-  deeper_leaves_less(pool, 0, drop)
   deeper_leaves_less(pool, drop, deeper)
-  prove (low - tap) * pool.water_left(deeper) <= (high - tap) * pool.water_left(drop)
 }

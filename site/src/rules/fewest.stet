@@ -16,6 +16,7 @@ pub proof fn no_shorter_plan_works(plan: Plan, drops: [Depth]) {
     job.stabilizer
   }
 
+  // So few drains miss the governing target even at the limit, and shallower ones do no better.
   prove job.after_deepest(governing, drops.size) > governing.target
   deepest_drains_do_most(job, governing, drops)
 }
@@ -30,7 +31,6 @@ proof fn deepest_drains_do_most(job: Job, reading: Reading, drops: [Depth]) {
   if drops.last() is some(last) {
     earlier = drops[..drops.size - 1]
     deepest_drains_do_most(job, reading, earlier)
-    prove List.filled(drops.size, job.limit)[..earlier.size] == List.filled(earlier.size, job.limit)
     (low, high) = (job.after_deepest(reading, earlier.size), after_each(job.pool, reading, earlier))
     deeper_dilutes_more(job.pool, reading.tap, low, high, last, job.limit)
   }

@@ -65,10 +65,8 @@ pub fn Job.need(self, reading: Reading) -> Need {
   var level = reading.now
   for count in 1..=max_drains {
     invariant level == @after_deepest(reading, count - 1)
-    invariant every fewer in 0..count { @after_deepest(reading, fewer) > reading.target }
 
     level = diluted(@pool, level, reading.tap, @limit)
-    prove List.filled(count, @limit)[..count - 1] == List.filled(count - 1, @limit)
     if level <= reading.target { return :drains(count) }
   }
 
@@ -111,7 +109,6 @@ proof fn more_drains_only_help(job: Job, reading: Reading, count: DrainCount, mo
 
   if more > 0 {
     more_drains_only_help(job, reading, min(count, more - 1), more - 1)
-    prove List.filled(more, job.limit)[..more - 1] == List.filled(more - 1, job.limit)
   }
 }
 

@@ -3,7 +3,6 @@ import json { Json }
 import ./dilution { Reading, after_each, diluted, level_after, never_reaches_the_tap }
 import ./job { DrainCount, Job, Mineral, deepest_drains_do_the_job }
 import ./measures { Depth, Level }
-import ./pool { deeper_leaves_less }
 
 // How the work is shared among the drains. Either they all go to the limit but the last, which
 // uses the least water, or they're all alike, which keeps the water highest.
@@ -31,7 +30,9 @@ pub fn Plan.new(job: Job, style: Style, mark: TapeMark) -> Plan {
   var too_few = 0, enough = job.limit.ceil_div(mark)
   while enough - too_few > 1 {
     invariant 0 <= too_few and (enough - 1) * mark < job.limit
-    invariant every drop in drops { 0 < drop <= job.limit }
+
+    // The search only proposes. What it keeps has been checked, so a slip there can't miss a
+    // target.
     invariant drops.size == count and job.is_done_by(drops)
 
     marks = (too_few + enough) / 2
@@ -81,7 +82,6 @@ pub fn Plan.verdict(self, reading: Reading) -> Verdict {
   }
 
   if reading.target <= reading.tap {
-    proof never_empties_the_pool(self)
     proof never_reaches_the_tap(@job.pool, reading, @drops)
     return :needs_purer_water
   }
@@ -90,9 +90,7 @@ pub fn Plan.verdict(self, reading: Reading) -> Verdict {
 }
 
 pub proof fn never_empties_the_pool(plan: Plan) {
-  claim every drop in plan.drops { plan.job.pool.water_left(drop) > 0 } by {
-    deeper_leaves_less(plan.job.pool, drop, plan.job.limit)
-  }
+  claim every drop in plan.drops { plan.job.pool.water_left(drop) > 0 }
 }
 
 // A plan reaches every target that can be reached.

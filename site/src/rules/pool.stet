@@ -53,10 +53,11 @@ pub proof fn rectangle_follows_its_floor(shape: Shape) {
   claim 0 <= 2 * Pool(shape).volume() - shape.width * both_walls <= 1
 
   parts = Pool(shape).slices
+  twice_the_slope = shape.slope * shape.width * (shape.shallow + shape.deep)
   prove parts[0].water_left(0) == shape.shelf * shape.width * shape.shallow
-  prove 0
-    <= 2 * parts[1].water_left(0) - shape.slope * shape.width * (shape.shallow + shape.deep)
-    <= 1
+  prove 0 <= 2 * parts[1].water_left(0) - twice_the_slope <= 1
+
+  // With the deep end, those are all three of its slices.
   prove parts[2].water_left(0) == deep_end * shape.width * shape.deep
   prove Pool(shape).volume()
     == parts[0].water_left(0) + parts[1].water_left(0) + parts[2].water_left(0)

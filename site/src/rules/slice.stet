@@ -31,9 +31,7 @@ pub proof fn deeper_leaves_less(slice: Slice, drop: Depth, deeper: Depth) {
     large = slice.far - max(drop, slice.near)
     mul_monotonic(small * small, large * large, slice.area)
     bare_slope_holds_a_wedge(slice, deeper)
-    if drop > slice.near {
-      bare_slope_holds_a_wedge(slice, drop)
-    } else {
+    if drop <= slice.near {
       mul_monotonic(large, slice.near + slice.far - 2 * drop, slice.area)
       mul_monotonic(slice.area * large, 2 * slice.water_left(drop), large)
     }
