@@ -38,3 +38,11 @@ test "a pool with no stabilizer at all still has a chart" {
   expect tab.texts(css("#chart-stabilizer .badge")) == ["Already on target"]
   expect tab.is_visible("Stabilizer is at 0 ppm, which is within its target of 0.")
 }
+
+test "a bar that's exactly on target isn't colored as over it, until hard water raises it" {
+  tab = open_tab("/")
+  tab.type("Calcium in the pool", "350")
+  tab.type("Calcium in tap water", "500")
+  expect tab.texts(css("#chart-calcium .over small")) == ["Refill 1", "Refill 2", "Refill 3"]
+  expect tab.texts(css("#chart-calcium .badge")) == ["Ends over its target"]
+}

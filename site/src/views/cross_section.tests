@@ -14,6 +14,7 @@ test "the floor is drawn from the pool's measurements" {
   expect style_of(tab, ".tiles", "clip-path").contains("43.75%, 33.33% 43.75%, 75% 100%")
   expect tab.texts(css(".floor li"))
     == ["3.5 ft deep for 20 ft", "3.5 ft → 8 ft for 25 ft", "8 ft deep for 15 ft"]
+  expect style_of(tab, ".floor li:last-child", "flex-grow") == "25"
 
   tab.type("Shallow depth", "8")
   expect tab.attribute(css(".walls polyline"), "points") == "0,0 0,100 0,100 0,100 100,100 100,0"

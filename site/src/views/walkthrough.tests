@@ -57,3 +57,11 @@ test "the plan may shrink, or go altogether, while it's playing" {
   tab.type("Deepest safe drain", "24")
   expect tab.is_visible("Play")
 }
+
+test "the slider and the caption agree after the plan has shrunk and grown again" {
+  tab = open_tab("/")
+  tab.type("Stage", "7")
+  tab.type("Deepest safe drain", "72")
+  tab.type("Deepest safe drain", "24")
+  expect tab.value("Stage") == "7" and caption(tab)[0] == "Drain 4"
+}
