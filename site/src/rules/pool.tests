@@ -34,6 +34,22 @@ test "any shape has a volume, which no drain exceeds" (shape: Shape, drop: Depth
   expect pool.water_drained(drop) <= pool.volume()
 }
 
+test "a puddle that lies in a round end holds what calculus says" {
+  shape = Shape {
+    outline: :rounded,
+    length: 11 * foot,
+    width: foot,
+    shallow: 0,
+    deep: inch,
+    shelf: 10 * foot,
+    slope: foot,
+  }
+
+  // That's 1/8 + π/16 + 1/12 square feet, times an inch.
+  exact = 0.4046829 * F64(foot * foot * inch)
+  expect (F64(Pool(shape).volume()) - exact).abs() <= 0.0001 * exact
+}
+
 type Feet = Int where 1 <= it <= 60
 type Inches = Int where 0 <= it <= 72
 type Walls = straight | rounded | oval
@@ -66,12 +82,19 @@ test "the slices agree with sounding the pool at many points" (
   expect error.abs() <= 0.0001 * sounded_volume(shape, 0.0)
 }
 
-// A slow model, which adds up width times depth at 2,000 points along the pool.
+// A slow model, which adds up width times depth at 2,000 points along each part of the floor.
 fn sounded_volume(shape: Shape, drop: F64) -> F64 {
-  step = F64(shape.length) / 2000.0
+  (brink, bottom) = (F64(shape.shelf), F64(shape.shelf + shape.slope))
+  sounded_between(shape, drop, 0.0, brink)
+    + sounded_between(shape, drop, brink, bottom)
+    + sounded_between(shape, drop, bottom, F64(shape.length))
+}
+
+fn sounded_between(shape: Shape, drop: F64, from: F64, to: F64) -> F64 {
+  step = (to - from) / 2000.0
   var total = 0.0
   for index in 0..2000 {
-    x = (F64(index) + 0.5) * step
+    x = from + (F64(index) + 0.5) * step
     down_slope = ((x - F64(shape.shelf)) / F64(shape.slope)).clamp(0.0, 1.0)
     depth = F64(shape.shallow) + down_slope * F64(shape.deep - shape.shallow)
     total += max(depth - drop, 0.0) * width_at(shape, x) * step
