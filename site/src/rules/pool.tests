@@ -15,6 +15,10 @@ test "a drain takes less per foot once the floor shows" {
 test "the wing of an L is as deep as the shallow end" {
   pool = Pool(Shape { ..diving_pool, outline: :ell(10 * foot, 15 * foot) })
   expect pool.volume() == cubic_feet(4920 + 450)
+
+  // The surface is 800 + 150 square feet, until the wing runs dry with the shallow end.
+  expect pool.water_drained(2 * foot) == cubic_feet(2 * 950)
+  expect pool.water_left(3 * foot) == cubic_feet(2520)
   expect pool.water_left(6 * foot) == cubic_feet(990)
 }
 
@@ -50,36 +54,61 @@ test "a puddle that lies in a round end holds what calculus says" {
   expect (F64(Pool(shape).volume()) - exact).abs() <= 0.0001 * exact
 }
 
+// A slice's area is the difference of two floats, which mustn't come out negative.
+test "a slope of a few hairs at either tip of the largest curved pool still has a volume" {
+  slope = each(1, 100, 250)
+  shape = Shape {
+    outline: each(Outline.oval, Outline.rounded),
+    length: max_length,
+    width: max_length,
+    shallow: max_depth - 1,
+    deep: max_depth,
+    shelf: each(0, max_length - slope),
+    slope,
+  }
+
+  // That's π × 250² × 50 cubic feet.
+  expect cubic_feet(9_817_476) < Pool(shape).volume() < cubic_feet(9_817_478)
+}
+
 type Feet = Int where 1 <= it <= 60
+type FeetOrNone = Int where 0 <= it <= 60
 type Inches = Int where 0 <= it <= 72
-type Walls = straight | rounded | oval
+type Walls = straight | ell | rounded | oval
 
 test "the slices agree with sounding the pool at many points" (
-  walls: Walls,
   width: Feet,
-  shelf: Feet,
-  slope: Feet,
-  deep_end: Feet,
+  wing: (Feet, Feet),
+  shelf: FeetOrNone,
+  slope: FeetOrNone,
+  deep_end: FeetOrNone,
   shallow: Inches,
   fall: Inches,
   drop: Inches,
 ) {
-  shape = Shape {
-    outline: match walls {
-      :straight => :rectangle
-      :rounded => :rounded
-      :oval => :oval
-    },
-    length: (shelf + slope + deep_end - 2) * foot,
-    width: width * foot,
-    shallow: shallow * inch,
-    deep: (shallow + fall) * inch,
-    shelf: (shelf - 1) * foot,
-    slope: slope * foot,
-  }
+  for walls in Walls.all {
+    shape = Shape {
+      outline: match walls {
+        :straight => :rectangle
+        :ell => :ell(wing.0 * foot, wing.1 * foot)
+        :rounded => :rounded
+        :oval => :oval
+      },
+      length: (shelf + slope + deep_end) * foot,
+      width: width * foot,
+      shallow: shallow * inch,
+      deep: (shallow + fall) * inch,
+      shelf: shelf * foot,
+      slope: slope * foot,
+    }
 
-  error = F64(Pool(shape).water_left(drop * inch)) - sounded_volume(shape, F64(drop * inch))
-  expect error.abs() <= 0.0001 * sounded_volume(shape, 0.0)
+    // The second waterline always meets the slope, where the volume is hardest to get right.
+    allowed = 0.0001 * sounded_volume(shape, 0.0)
+    for depth in [drop * inch, shallow * inch + fall * inch * drop / 72] {
+      error = F64(Pool(shape).water_left(depth)) - sounded_volume(shape, F64(depth))
+      expect error.abs() <= allowed
+    }
+  }
 }
 
 // A slow model, which adds up width times depth at 2,000 points along each part of the floor.
@@ -88,9 +117,19 @@ fn sounded_volume(shape: Shape, drop: F64) -> F64 {
   sounded_between(shape, drop, 0.0, brink)
     + sounded_between(shape, drop, brink, bottom)
     + sounded_between(shape, drop, bottom, F64(shape.length))
+    + sounded_wing(shape, drop)
+}
+
+// A wing is sounded as a pool of its own, which is all shallow end.
+fn sounded_wing(shape: Shape, drop: F64) -> F64 {
+  :ell(length, width) = shape.outline else return 0.0
+  wing = Shape { ..shape, outline: :rectangle, length, width, shelf: length, slope: 0 }
+  sounded_between(wing, drop, 0.0, F64(length))
 }
 
 fn sounded_between(shape: Shape, drop: F64, from: F64, to: F64) -> F64 {
+  if from == to { return 0.0 }
+
   step = (to - from) / 2000.0
   var total = 0.0
   for index in 0..2000 {

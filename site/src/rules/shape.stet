@@ -21,6 +21,12 @@ pub data Shape {
   slope: Length,
 } where shallow <= deep and shelf + slope <= length
 
+pub spec fn Shape.is_straight(self) -> Bool { @outline is :rectangle | :ell(_, _) }
+
+pub spec fn Shape.wing_area(self) -> Int {
+  if @outline is :ell(wing_length, wing_width) { wing_length * wing_width } else { 0 }
+}
+
 pub fn Shape.slices(self) -> List<Slice> {
   match @outline {
     :rectangle => @straight_slices()
