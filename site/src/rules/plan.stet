@@ -16,6 +16,10 @@ pub type Plan { pub readonly job: Job, pub readonly drops: List<Depth> }
   claim every drop in @drops { 0 < drop <= @job.limit }
   claim @drops.size == @job.drain_count()
   claim @job.is_done_by(@drops)
+  // Only the last drain may differ from the first, and only by being shallower.
+  claim every index, drop in @drops {
+    drop == @drops[0] or (index == @drops.size - 1 and drop < @drops[0])
+  }
 
 pub fn Plan.new(job: Job, style: Style, mark: TapeMark) -> Plan {
   claim result.job == job
@@ -103,6 +107,22 @@ pub proof fn reaches_what_it_can(plan: Plan, mineral: Mineral) {
 pub data Waterline { key first: Int, last: Int, drop: Depth }
 
 pub fn Plan.waterlines(self) -> List<Waterline> {
+  // The lines name each drain once, in order, and at its own depth.
+  claim result.is_empty() == @drops.is_empty()
+  claim if result.last() is some(last) { result[0].first == 1 and last.last == @drops.size }
+  claim every at in 1..result.size { result[at].first == result[at - 1].last + 1 }
+  claim every line in result {
+    1 <= line.first <= line.last <= @drops.size
+      and every number in line.first..=line.last { @drops[number - 1] == line.drop }
+  }
+
+  // Nobody is told to go past the limit.
+  claim every line in result { 0 < line.drop <= @job.limit }
+
+  // The cross-section has room for two labels, if the second is the higher.
+  claim result.size <= 2 and if result.size == 2 { result[1].drop < result[0].drop }
+  claim never panics
+
   var lines = List<Waterline>()
   for index, drop in @drops {
     if index > 0 and drop == @drops[index - 1] {

@@ -1,6 +1,6 @@
 import ./measures { foot, inch, ppm }
 import ./pool { Pool }
-import ./samples { diving_pool, level_pool, reading }
+import ./samples { Ppm, diving_pool, level_pool, reading }
 
 const fine = reading(30, 0, 50)
 
@@ -64,7 +64,6 @@ test "refilling for one reading can push the other over its target" {
   expect plan.verdict(plan.job.calcium) == :pushed_over
 }
 
-type Ppm = Int where 1 <= it <= 500
 type Inches = Int where 1 <= it < 108
 
 test "the number of drains agrees with the textbook's logarithm, and no inch is wasted" (

@@ -1,6 +1,8 @@
-// Pools for the tests of the rules.
+// Pools and jobs for the tests of the rules.
 import ./dilution { Reading }
-import ./measures { Volume, foot, ppm }
+import ./job { Job }
+import ./measures { Volume, foot, meter, ppm }
+import ./pool { Pool }
 import ./shape { Shape }
 
 // 40 by 20 ft. It's 3 ft deep for 10 ft, falls to 9 ft over the next 18, and holds 4,920 cubic
@@ -22,4 +24,20 @@ pub fn cubic_feet(count: Int) -> Volume { i128(count) * foot * foot * foot }
 
 pub fn reading(now: Int, tap: Int, target: Int) -> Reading {
   Reading { now: now * ppm, tap: tap * ppm, target: target * ppm }
+}
+
+pub type Ppm = Int where 1 <= it <= 500
+
+// This stops just short of the diving pool's floor, and seldom falls on a mark of the tape.
+pub type Millimeters = Int where 1 <= it <= 2743
+
+// A drawn reading that's over its target, which is above the tap water's level.
+pub data HighReading { tap: Ppm, allowed: Ppm, excess: Ppm }
+
+pub fn HighReading.reading(self) -> Reading {
+  reading(@tap + @allowed + @excess, @tap, @tap + @allowed)
+}
+
+pub fn diving_job(limit: Millimeters, calcium: Reading, stabilizer: Reading) -> Job {
+  Job { pool: Pool(diving_pool), limit: limit * meter / 1000, calcium, stabilizer }
 }
