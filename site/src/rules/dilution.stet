@@ -52,6 +52,20 @@ pub spec fn after_each(pool: Pool, reading: Reading, drops: [Depth]) -> Level {
   diluted(pool, after_each(pool, reading, drops[..drops.size - 1]), reading.tap, last)
 }
 
+// No refill turns a level back, or takes it past the tap water's.
+pub proof fn only_moves_toward_the_tap(pool: Pool, reading: Reading, drops: [Depth], done: Size) {
+  require pool.volume() > 0 and done <= drops.size
+
+  spec midway = after_each(pool, reading, drops[..done])
+  spec end = after_each(pool, reading, drops)
+  claim if reading.now <= reading.tap { reading.now <= midway <= end <= reading.tap }
+  claim if reading.tap <= reading.now { reading.tap <= end <= midway <= reading.now }
+
+  if drops.size > 0 {
+    only_moves_toward_the_tap(pool, reading, drops[..drops.size - 1], min(done, drops.size - 1))
+  }
+}
+
 // However many partial drains there are, the pool never gets down to a target that's at or below
 // the tap water's level.
 pub proof fn never_reaches_the_tap(pool: Pool, reading: Reading, drops: [Depth]) {

@@ -1,6 +1,6 @@
-// The proof that a plan has as few drains as it can. Nothing here runs.
-import ./dilution { Reading, after_each, deeper_dilutes_more }
-import ./job { Job, max_drains }
+// The proofs that no other drains would do better than a plan's. Nothing here runs.
+import ./dilution { Reading, after_each, deeper_dilutes_more, never_reaches_the_tap }
+import ./job { Job, Mineral, max_drains }
 import ./measures { Depth }
 import ./plan { Plan }
 
@@ -19,6 +19,25 @@ pub proof fn no_shorter_plan_works(plan: Plan, drops: [Depth]) {
   // So few drains miss the governing target even at the limit, and shallower ones do no better.
   prove job.after_deepest(governing, drops.size) > governing.target
   deepest_drains_do_most(job, governing, drops)
+}
+
+// Nobody is sent for purer water, or for a deeper drain, if safe drains would have done.
+pub proof fn never_gives_up_too_soon(plan: Plan, mineral: Mineral, drops: [Depth]) {
+  require every drop in drops { drop <= plan.job.limit }
+
+  spec reading = plan.job.reading(mineral)
+  spec is_missed = after_each(plan.job.pool, reading, drops) > reading.target
+  claim if plan.verdict(reading) is :needs_purer_water { is_missed }
+  claim if plan.verdict(reading) is :needs_too_many_drains and drops.size <= 50 { is_missed }
+
+  if plan.verdict(reading) is :needs_purer_water {
+    never_reaches_the_tap(plan.job.pool, reading, drops)
+  }
+
+  if plan.verdict(reading) is :needs_too_many_drains and drops.size <= 50 {
+    prove plan.job.need(reading) is :too_many_drains
+    deepest_drains_do_most(plan.job, reading, drops)
+  }
 }
 
 proof fn deepest_drains_do_most(job: Job, reading: Reading, drops: [Depth]) {

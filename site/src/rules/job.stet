@@ -28,6 +28,8 @@ pub fn Need.drain_count(self) -> DrainCount {
 }
 
 pub fn Job.reading(self, mineral: Mineral) -> Reading {
+  claim result == if mineral is :calcium { @calcium } else { @stabilizer }
+
   match mineral {
     :calcium => @calcium
     :stabilizer => @stabilizer

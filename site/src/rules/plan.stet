@@ -1,6 +1,8 @@
 // The drains to make, and what they do for each reading.
 import json { Json }
-import ./dilution { Reading, after_each, diluted, level_after, never_reaches_the_tap }
+import ./dilution {
+  Reading, after_each, diluted, level_after, never_reaches_the_tap, only_moves_toward_the_tap,
+}
 import ./job { DrainCount, Job, Mineral, deepest_drains_do_the_job }
 import ./measures { Depth, Level }
 
@@ -80,8 +82,19 @@ pub fn Plan.verdict(self, reading: Reading) -> Verdict {
   claim (result is :stays_under) == (reading.now <= reading.target and ends_on_target)
   claim if reading.target <= reading.tap { result is not :reached }
 
+  // Each way of missing a target gets its own advice.
+  claim (result is :pushed_over) == (reading.now <= reading.target and not ends_on_target)
+  claim (result is :needs_purer_water)
+    == (reading.now > reading.target and reading.target <= reading.tap)
+  claim (result is :needs_too_many_drains)
+    == (reading.tap < reading.target < reading.now and not ends_on_target)
+
+  // The tap water is only blamed if it's at fault.
+  claim if result is :pushed_over { reading.tap > reading.target and not @drops.is_empty() }
+
   is_met = @job.meets(reading, @drops)
   if reading.now <= reading.target {
+    proof only_moves_toward_the_tap(@job.pool, reading, @drops, 0)
     return if is_met { :stays_under } else { :pushed_over }
   }
 
@@ -95,6 +108,15 @@ pub fn Plan.verdict(self, reading: Reading) -> Verdict {
 
 pub proof fn never_empties_the_pool(plan: Plan) {
   claim every drop in plan.drops { plan.job.pool.water_left(drop) > 0 }
+}
+
+// A reading that's said to stay within its target does so after every refill, and not just the
+// last.
+pub proof fn stays_under_throughout(plan: Plan, reading: Reading, done: Size) {
+  require plan.verdict(reading) is :stays_under and done <= plan.drops.size
+  claim after_each(plan.job.pool, reading, plan.drops[..done]) <= reading.target
+
+  only_moves_toward_the_tap(plan.job.pool, reading, plan.drops, done)
 }
 
 // A plan reaches every target that can be reached.

@@ -82,6 +82,17 @@ test "a limit that's too small to be of use gets no plan" {
   expect tab.texts(css(".alert.danger"))[0].starts_with("Calcium would take more than 50 drains")
 }
 
+test "two targets that are missed for different reasons each get their own advice" {
+  tab = open_tab("/")
+  tab.type("Deepest safe drain", "1")
+  tab.type("Calcium target", "180")
+  expect tab.texts(css(".alert.danger")) == [
+    "Calcium can't reach 180 ppm by partial drains, because the tap water itself has 180. Choose a target above 180, or refill with purer water.",
+    "Stabilizer would take more than 50 drains within your limit to reach 50 ppm. Choose a higher target, or ask a pool service whether a deeper drain is safe.",
+  ]
+  expect tab.texts(css(".charts .badge.danger")) == ["Out of reach", "Out of reach"]
+}
+
 test "a pool that's on target needs no drain" {
   tab = open_tab("/")
   tab.type("Calcium in the pool", "350")

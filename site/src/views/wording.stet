@@ -1,13 +1,21 @@
 // The sentences that describe a plan.
 import ../entry/units { Units, unit_of }
-import ../rules/dilution { Reading }
+import ../rules/dilution { Reading, after_each }
 import ../rules/job { Job, Mineral, max_drains }
 import ../rules/measures { Level, ppm }
 import ../rules/plan { Plan, Waterline }
 
+const all_is_well = "No drain is needed"
+
 pub fn headline(plan: Plan) -> Text {
+  // A pool that draining can't help has no drains either, and mustn't be told that all is well.
+  spec calcium = plan.job.calcium
+  spec stabilizer = plan.job.stabilizer
+  claim (result == all_is_well)
+    == (calcium.now <= calcium.target and stabilizer.now <= stabilizer.target)
+
   match plan.drops.size {
-    0 if missed_targets(plan).is_empty() => "No drain is needed"
+    0 if missed_targets(plan).is_empty() => all_is_well
     0 => "Partial drains won't do it"
     1 => "Drain and refill once"
     2 => "Drain and refill twice"
@@ -15,7 +23,19 @@ pub fn headline(plan: Plan) -> Text {
   }
 }
 
+// The page shows a warning for each of these.
 pub fn missed_targets(plan: Plan) -> List<Mineral> {
+  claim every mineral: Mineral {
+    reading = plan.job.reading(mineral)
+    ends_over = after_each(plan.job.pool, reading, plan.drops) > reading.target
+    result.count(missed => missed == mineral) == if ends_over { 1 } else { 0 }
+  }
+
+  // A warning's words come from the verdict, so the two have to agree.
+  claim every mineral: Mineral {
+    result.has(mineral) == (plan.verdict(plan.job.reading(mineral)) is not :reached | :stays_under)
+  }
+
   Mineral.all.filter(mineral => not plan.job.meets(plan.job.reading(mineral), plan.drops))
 }
 
