@@ -5,6 +5,12 @@ import ./pool { Pool, deeper_leaves_less }
 // One mineral's level in the pool and in the tap water, and the level that's wanted.
 pub data Reading { now: Level, tap: Level, target: Level }
 
+// Whether keeping `kept` parts in `whole` of today's water, with the rest from the tap, is on
+// target.
+pub spec fn Reading.can_keep(self, kept: Level, whole: Level) -> Bool {
+  @now * kept + @tap * (whole - kept) <= @target * whole
+}
+
 // Whether this reading may keep a smaller share of what it has beyond the tap water's level.
 pub fn Reading.is_stricter_than(self, other: Reading) -> Bool {
   i128(@target - @tap) * (other.now - other.tap) < i128(other.target - other.tap) * (@now - @tap)

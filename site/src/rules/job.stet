@@ -1,6 +1,6 @@
 // How many drains each reading needs.
 import ./dilution { Reading, after_each, diluted, level_after }
-import ./measures { Depth }
+import ./measures { Depth, Level }
 import ./pool { Pool }
 
 // No plan is offered that has more drains than this, since nobody would carry it out.
@@ -91,6 +91,8 @@ fn Job.is_settled_by(self, reading: Reading, drops: [Depth]) -> Bool {
 // The reading that governs is the one that needs the most drains, and of two that need as many,
 // the one that needs more of the water replaced. Both govern if they tie on that too.
 pub fn Job.is_governed_by(self, mineral: Mineral) -> Bool {
+  spec fewer = min(@need(@calcium).drain_count(), @need(@stabilizer).drain_count())
+  claim if @need(@reading(mineral)).drain_count() > fewer { result }
   claim if result { @need(@reading(mineral)) == :drains(@drain_count()) }
 
   mine = @reading(mineral)
@@ -102,6 +104,25 @@ pub fn Job.is_governed_by(self, mineral: Mineral) -> Bool {
 pub proof fn something_governs(job: Job) {
   require job.drain_count() > 0
   claim job.is_governed_by(:calcium) or job.is_governed_by(:stabilizer)
+}
+
+// When both need as many drains, a reading governs just if any share of fresh water that's enough
+// for it is enough for both.
+pub proof fn thirstier_reading_governs(job: Job, mineral: Mineral) {
+  require job.need(job.calcium) is :drains(_) and job.need(job.calcium) == job.need(job.stabilizer)
+  claim job.is_governed_by(mineral) == every kept: Level {
+    every whole: Level {
+      if job.reading(mineral).can_keep(kept, whole) {
+        job.calcium.can_keep(kept, whole) and job.stabilizer.can_keep(kept, whole)
+      }
+    }
+  }
+
+  // The share that puts this reading exactly on its target settles it.
+  (mine, other) = (job.reading(mineral), job.reading(mineral.other()))
+  (allowed, excess) = (mine.target - mine.tap, mine.now - mine.tap)
+  prove mine.can_keep(allowed, excess)
+  prove other.can_keep(allowed, excess) == job.is_governed_by(mineral)
 }
 
 // Once a target has been met, further drains for the other reading's sake don't undo that.

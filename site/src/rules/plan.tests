@@ -1,6 +1,6 @@
 import ./measures { foot, inch, ppm }
 import ./pool { Pool }
-import ./samples { Ppm, diving_pool, level_pool, reading }
+import ./samples { HighReading, Millimeters, Ppm, diving_job, diving_pool, level_pool, reading }
 
 const fine = reading(30, 0, 50)
 
@@ -47,6 +47,12 @@ test "of two readings that need as many drains, the one that needs more water go
   expect governors(level_plan(3 * foot, calcium, reading(100, 0, 50))) == [:calcium, :stabilizer]
 }
 
+test "the tap water settles a tie too" {
+  // Calcium is only twice its target, but may keep 1/5 of the water, where stabilizer may keep 1/3.
+  plan = level_plan(42 * inch, reading(800, 300, 400), reading(150, 0, 50))
+  expect plan.drops == [39 * inch] and governors(plan) == [:calcium]
+}
+
 test "a pool that's on target gets no drains, and nothing governs" {
   plan = level_plan(foot, fine, fine)
   expect plan.drops.is_empty() and governors(plan).is_empty()
@@ -86,4 +92,16 @@ test "the number of drains agrees with the textbook's logarithm, and no inch is 
 
   expect drains - 0.0001 <= F64(plan.drops.size) < drains + 1.0001
   expect not plan.job.meets(calcium, lay_out(style, plan.drops.size, limit * inch, last - inch))
+}
+
+test "the reading that governs would get the same plan by itself" (
+  limit: Millimeters,
+  calcium: HighReading,
+  stabilizer: HighReading,
+  style: Style,
+) {
+  plan = Plan(diving_job(limit, calcium.reading(), stabilizer.reading()), style, inch)
+  for mineral in governors(plan) {
+    expect Plan(diving_job(limit, plan.job.reading(mineral), fine), style, inch).drops == plan.drops
+  }
 }
