@@ -58,6 +58,11 @@ pub spec fn after_each(pool: Pool, reading: Reading, drops: [Depth]) -> Level {
   diluted(pool, after_each(pool, reading, drops[..drops.size - 1]), reading.tap, last)
 }
 
+pub proof fn nothing_drained_changes_nothing(pool: Pool, reading: Reading, drops: [Depth]) {
+  require pool.volume() > 0 and drops.last() == 0
+  claim after_each(pool, reading, drops) == after_each(pool, reading, drops[..drops.size - 1])
+}
+
 // No refill turns a level back, or takes it past the tap water's.
 pub proof fn only_moves_toward_the_tap(pool: Pool, reading: Reading, drops: [Depth], done: Size) {
   require pool.volume() > 0 and done <= drops.size
@@ -97,4 +102,23 @@ pub proof fn deeper_dilutes_more(
   claim tap <= diluted(pool, low, tap, deeper) <= diluted(pool, high, tap, drop)
 
   deeper_leaves_less(pool, drop, deeper)
+}
+
+pub proof fn deeper_drains_end_lower(
+  pool: Pool,
+  reading: Reading,
+  drops: [Depth],
+  deeper: [Depth],
+) {
+  require pool.volume() > 0 and reading.tap <= reading.now
+  require drops.size == deeper.size and every index, drop in drops { drop <= deeper[index] }
+  claim reading.tap <= after_each(pool, reading, deeper) <= after_each(pool, reading, drops)
+
+  if drops.size > 0 {
+    last = drops.size - 1
+    deeper_drains_end_lower(pool, reading, drops[..last], deeper[..last])
+    (low, high) =
+      (after_each(pool, reading, deeper[..last]), after_each(pool, reading, drops[..last]))
+    deeper_dilutes_more(pool, reading.tap, low, high, drops[last], deeper[last])
+  }
 }

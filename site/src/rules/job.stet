@@ -1,5 +1,5 @@
 // How many drains each reading needs.
-import ./dilution { Reading, after_each, diluted, level_after }
+import ./dilution { Reading, after_each, deeper_drains_end_lower, diluted, level_after }
 import ./measures { Depth, Level }
 import ./pool { Pool }
 
@@ -81,6 +81,10 @@ pub fn Job.drain_count(self) -> DrainCount {
 
 // Whether these drains meet every target that draining can meet.
 pub fn Job.is_done_by(self, drops: [Depth]) -> Bool {
+  claim result == every reading in [@calcium, @stabilizer] {
+    if @need(reading) is :drains(_) { after_each(@pool, reading, drops) <= reading.target }
+  }
+
   @is_settled_by(@calcium, drops) and @is_settled_by(@stabilizer, drops)
 }
 
@@ -144,5 +148,19 @@ pub proof fn deepest_drains_do_the_job(job: Job) {
 
   if job.need(job.stabilizer) is :drains(count) {
     more_drains_only_help(job, job.stabilizer, count, job.drain_count())
+  }
+}
+
+// If some drains do the job, so do any that each go at least as deep.
+pub proof fn deeper_drains_do_it_too(job: Job, drops: [Depth], deeper: [Depth]) {
+  require drops.size == deeper.size and every index, drop in drops { drop <= deeper[index] }
+  claim if job.is_done_by(drops) { job.is_done_by(deeper) }
+
+  if job.need(job.calcium) is :drains(_) {
+    deeper_drains_end_lower(job.pool, job.calcium, drops, deeper)
+  }
+
+  if job.need(job.stabilizer) is :drains(_) {
+    deeper_drains_end_lower(job.pool, job.stabilizer, drops, deeper)
   }
 }

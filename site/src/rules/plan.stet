@@ -1,9 +1,10 @@
 // The drains to make, and what they do for each reading.
 import json { Json }
 import ./dilution {
-  Reading, after_each, diluted, level_after, never_reaches_the_tap, only_moves_toward_the_tap,
+  Reading, after_each, diluted, level_after, never_reaches_the_tap, nothing_drained_changes_nothing,
+  only_moves_toward_the_tap,
 }
-import ./job { DrainCount, Job, Mineral, deepest_drains_do_the_job }
+import ./job { DrainCount, Job, Mineral, deeper_drains_do_it_too, deepest_drains_do_the_job }
 import ./measures { Depth, Level }
 
 // How the work is shared among the drains. Either they all go to the limit but the last, which
@@ -25,6 +26,17 @@ pub type Plan { pub readonly job: Job, pub readonly drops: List<Depth> }
 
 pub fn Plan.new(job: Job, style: Style, mark: TapeMark) -> Plan {
   claim result.job == job
+  claim if result.drops.last() is some(last) {
+    result.drops == in_style(style, job, last) and (last == job.limit or last % mark == 0)
+  }
+
+  // Stopping at any higher mark would miss a target.
+  claim if result.drops.last() is some(last) {
+    every higher in 0..last {
+      if higher % mark == 0 { not job.is_done_by(in_style(style, job, higher)) }
+    }
+  }
+
   claim never panics
 
   count = job.drain_count()
@@ -33,6 +45,7 @@ pub fn Plan.new(job: Job, style: Style, mark: TapeMark) -> Plan {
   if count == 0 { return Plan { job, drops } }
 
   // Going to the limit every time is enough, so search the tape for the highest mark that still is.
+  proof a_drain_of_nothing_is_too_little(style, job)
   var too_few = 0, enough = job.limit.ceil_div(mark)
   while enough - too_few > 1 {
     invariant 0 <= too_few and (enough - 1) * mark < job.limit
@@ -41,12 +54,39 @@ pub fn Plan.new(job: Job, style: Style, mark: TapeMark) -> Plan {
     // target.
     invariant drops.size == count and job.is_done_by(drops)
 
+    invariant drops == in_style(style, job, min(enough * mark, job.limit))
+    invariant too_few < enough and not job.is_done_by(in_style(style, job, too_few * mark))
+
     marks = (too_few + enough) / 2
     proposed = lay_out(style, count, job.limit, marks * mark)
     if job.is_done_by(proposed) { (enough, drops) = (marks, proposed) } else { too_few = marks }
   }
 
+  prove every higher in 0..=too_few * mark { not job.is_done_by(in_style(style, job, higher)) } by {
+    deeper_drains_do_it_too(job, in_style(style, job, higher), in_style(style, job, too_few * mark))
+  }
+
   Plan { job, drops }
+}
+
+// The job's drains in a style, given how deep the last one goes.
+pub spec fn in_style(style: Style, job: Job, last: Depth) -> [Depth] {
+  earlier = if style is :even { last } else { job.limit }
+  range_list(0, job.drain_count())
+    .map(index => if index + 1 < job.drain_count() { earlier } else { last })
+}
+
+proof fn a_drain_of_nothing_is_too_little(style: Style, job: Job) {
+  require job.drain_count() > 0
+  claim not job.is_done_by(in_style(style, job, 0))
+
+  fewer = List.filled(job.drain_count() - 1, job.limit)
+  prove not job.is_done_by(fewer)
+  prove in_style(:least_water, job, 0)[..job.drain_count() - 1] == fewer
+  nothing_drained_changes_nothing(job.pool, job.calcium, in_style(:least_water, job, 0))
+  nothing_drained_changes_nothing(job.pool, job.stabilizer, in_style(:least_water, job, 0))
+  prove not job.is_done_by(in_style(:least_water, job, 0))
+  deeper_drains_do_it_too(job, in_style(style, job, 0), in_style(:least_water, job, 0))
 }
 
 fn lay_out(style: Style, count: DrainCount, limit: Depth, drop: Depth) -> List<Depth> {

@@ -1,4 +1,4 @@
-import ./measures { foot, inch, ppm }
+import ./measures { centimeter, foot, inch, ppm }
 import ./pool { Pool }
 import ./samples { HighReading, Millimeters, Ppm, diving_job, diving_pool, level_pool, reading }
 
@@ -103,5 +103,43 @@ test "the reading that governs would get the same plan by itself" (
   plan = Plan(diving_job(limit, calcium.reading(), stabilizer.reading()), style, inch)
   for mineral in governors(plan) {
     expect Plan(diving_job(limit, plan.job.reading(mineral), fine), style, inch).drops == plan.drops
+  }
+}
+
+// A slow model, which tries each mark from the top of the tape down, and mixes with floats.
+fn shallowest_by_trial(job: Job, style: Style, count: Int, mark: Int, slack: F64) -> Int {
+  for drop in 0..job.limit by mark {
+    earlier = if style is :even { drop } else { job.limit }
+    var kept = F64(job.pool.water_left(drop)) / F64(job.pool.volume())
+    for _ in 1..count {
+      kept *= F64(job.pool.water_left(earlier)) / F64(job.pool.volume())
+    }
+
+    if [job.calcium, job.stabilizer].all(
+      it => F64(it.now - it.tap) * kept <= F64(it.target - it.tap) + slack
+    ) {
+      return drop
+    }
+  }
+
+  job.limit
+}
+
+test "with both readings over their targets, the search stops at the first mark that will do" (
+  limit: Millimeters,
+  calcium: HighReading,
+  stabilizer: HighReading,
+  style: Style,
+) {
+  job = diving_job(limit, calcium.reading(), stabilizer.reading())
+  if [job.calcium, job.stabilizer].any(it => job.need(it) is :too_many_drains) { return }
+
+  for mark in [inch / 2, centimeter] {
+    drops = Plan(job, style, mark).drops
+
+    // The two only differ at a mark that's within the refills' rounding of a target.
+    hopeful = shallowest_by_trial(job, style, drops.size, mark, 0.001)
+    wary = shallowest_by_trial(job, style, drops.size, mark, -F64(drops.size))
+    expect hopeful <= drops[drops.size - 1] <= wary
   }
 }
