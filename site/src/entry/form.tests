@@ -22,6 +22,14 @@ test "a field that's wrong by itself is told why" {
   expect complaints(example_with(:length, "501")) == ["length: Enter at most 500 ft."]
 }
 
+test "the slowest flow that can be typed is one that the rules take" {
+  var form = Form { ..Form.example(), units: :metric }
+  form.enter(:flow, "0.000001")
+  expect form.estimate().tap.flow == 1000
+  form.enter(:flow, each("0.0000009", "1e-7"))
+  expect form.estimate() fails Problem { field: :flow, .. }
+}
+
 test "measurements have to fit together" {
   expect example_with(:deep, "3").estimate() fails Problem { field: :deep, .. }
   expect example_with(:length, "44.9").estimate() fails Problem { field: :slope, .. }

@@ -36,6 +36,18 @@ test "time is rounded up to a minute, and money to the nearest cent" {
   expect tap.cents_for(901 * gallon) == 631 and tap.cents_for(902 * gallon) == 631
 }
 
+test "half a cent goes up, and no water takes no time or money" {
+  tap = Tap { flow: gallon / nanoliter, price: 5 * dollar }
+  expect tap.cents_for(gallon) == 1 and tap.cents_for(gallon - 1) == 0
+  expect tap.minutes_to_fill(0) == 0 and tap.cents_for(0) == 0
+}
+
+test "tap water that's saltier than the pool loses no salt, and leaves less to add" {
+  // The pool ends at 1,300 ppm.
+  expect salt_lost(two_drains(), reading(800, 1600, 3200)) == 0
+  expect salt_to_add(two_drains(), reading(800, 1600, 3200)) == 190 * kilogram
+}
+
 test "a later drain takes out less salt, since the water is weaker by then" {
   expect salt_lost(two_drains(), reading(3200, 0, 3200)) == 200 * kilogram
   expect salt_to_add(two_drains(), reading(3200, 0, 3200)) == 200 * kilogram
