@@ -43,6 +43,13 @@ pub fn Form.example() -> Form {
 }
 
 pub fn Form.enter(edit self, field: Field, text: Str) {
+  claim @text(field) == text and @typed(field) == unit_of(field.quantity, @units).read(text)
+  claim every other: Field {
+    other == field or @entries.get(other) == old @entries.get(other)
+  }
+
+  claim identical(self, Form { ..old self, entries: @entries })
+
   @entries[field] = Entry { text, units: @units }
 }
 
@@ -57,7 +64,19 @@ pub fn Form.text(self, field: Field) -> Text {
   if 0 <= amount <= Int.max_value() { unit.number(Int(amount)) } else { entry.text }
 }
 
+// The number in a field, going by the units that it was typed in.
+pub spec fn Form.typed(self, field: Field) -> i128? {
+  entry = try @entries.get(field)
+  unit_of(field.quantity, entry.units).read(entry.text)
+}
+
 pub fn Form.amount(self, field: Field) -> Int fails Problem {
+  spec least = if field.may_be_zero { 0 } else { 1 }
+  spec is_filled_in = @entries.get(field) is some(entry) and not entry.text.is_blank()
+  claim succeeds
+    == (is_filled_in and @typed(field) is some(number) and least <= number <= field.most)
+  claim if succeeds { @typed(field) == result }
+
   entry = @entries.get(field) else fail Problem { field, message: "Fill this in." }
   if entry.text.is_blank() { fail Problem { field, message: "Fill this in." } }
 
@@ -85,7 +104,25 @@ fn Form.has_level_floor(self) -> Bool {
   (@amount(:shallow) == @amount(:deep)) catch _ { false }
 }
 
+// A level floor has no slope, so the two fields for that are ignored.
+pub spec fn Form.describes(self, shape: Shape) -> Bool {
+  has_outline = match shape.outline {
+    :rectangle => @outline is :rectangle
+    :ell(length, width) =>
+      @outline is :ell and @typed(:wing_length) == length and @typed(:wing_width) == width
+    :rounded => @outline is :rounded
+    :oval => @outline is :oval
+  }
+
+  has_size = @typed(:length) == shape.length and @typed(:width) == shape.width
+  has_depths = @typed(:shallow) == shape.shallow and @typed(:deep) == shape.deep
+  has_slope = @typed(:shelf) == shape.shelf and @typed(:slope) == shape.slope
+  has_outline and has_size and has_depths and (has_slope or shape.shallow == shape.deep)
+}
+
 pub fn Form.shape(self) -> Shape fails Problem {
+  claim if succeeds { @describes(result) }
+
   (length, width) = (@amount(:length), @amount(:width))
   (shallow, deep) = (@amount(:shallow), @amount(:deep))
   (shelf, slope) = if @has_level_floor() { (0, 0) } else { (@amount(:shelf), @amount(:slope)) }
@@ -115,6 +152,10 @@ fn Form.measured_outline(self) -> Outline fails Problem {
   }
 }
 
+pub spec fn Form.states(self, reading: Reading, now: Field, tap: Field, target: Field) -> Bool {
+  @typed(now) == reading.now and @typed(tap) == reading.tap and @typed(target) == reading.target
+}
+
 fn Form.reading(self, now: Field, tap: Field, target: Field) -> Reading fails Problem {
   Reading { now: @amount(now), tap: @amount(tap), target: @amount(target) }
 }
@@ -134,6 +175,35 @@ fn Form.job(self) -> Job fails Problem {
 }
 
 pub fn Form.estimate(self) -> Estimate fails Problem {
+  // The plan is for what was typed and chosen.
+  claim if succeeds {
+    job = result.plan.job
+    @typed(:limit) == job.limit
+      and @describes(job.pool.shape)
+      and @states(job.calcium, :calcium_now, :calcium_tap, :calcium_target)
+      and @states(job.stabilizer, :stabilizer_now, :stabilizer_tap, :stabilizer_target)
+      and result.plan.drops == Plan(job, @style, @units.tape_mark).drops
+  }
+
+  claim if succeeds {
+    @typed(:flow) == result.tap.flow
+      and @typed(:price) == result.tap.price
+      and result.units == @units
+  }
+
+  claim if succeeds {
+    if result.salt is some(salt) {
+      @has_salt and @states(salt, :salt_now, :salt_tap, :salt_target)
+    } else {
+      not @has_salt
+    }
+  }
+
+  // The caretaker is never told to go deeper than he said was safe.
+  claim if succeeds {
+    @typed(:limit) is some(limit) and every line in result.plan.waterlines() { line.drop <= limit }
+  }
+
   Estimate {
     plan: Plan(@job(), @style, @units.tape_mark),
     tap: Tap { flow: @amount(:flow), price: @amount(:price) },

@@ -1,4 +1,4 @@
-import ../rules/measures { inch }
+import ../rules/measures { centimeter, inch }
 
 fn example_with(field: Field, text: Str) -> Form {
   var form = Form.example()
@@ -12,6 +12,13 @@ fn complaints(form: Form) -> List<Text> {
 
 test "the example makes a plan" {
   expect Form.example().estimate().plan.drops == [24 * inch, 24 * inch, 24 * inch, 11 * inch]
+}
+
+test "a limit is read in the units that it was typed in" {
+  var form = Form { ..Form.example(), units: :metric }
+  form.enter(:limit, "50")
+  form.units = :us
+  expect form.estimate().plan.drops.max() == 50 * centimeter
 }
 
 test "a field that's wrong by itself is told why" {

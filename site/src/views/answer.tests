@@ -36,6 +36,47 @@ test "in metric, the last drain stops at a whole centimeter" {
   expect tab.texts(css(".totals dt + dd")) == ["352,645 L", "58 h 47 min", "$705.29", "664 kg"]
 }
 
+// The pool holds 326 m³, and 97.28 at the limit. Calcium lets the second drain leave 110.48, and a
+// drop of 125 cm leaves 111.13, where one of 126 leaves 110.18.
+test "every field reaches the plan, with a different number in each" {
+  tab = open_tab("/")
+  tab.click("Meters, liters")
+  tab.click("L-shape")
+  for (label, text) in [
+    ("Length", "20"),
+    ("Width", "8"),
+    ("Wing length", "6"),
+    ("Wing width", "5"),
+    ("Shallow depth", "1"),
+    ("Deep depth", "3"),
+    ("Shallow end length", "7"),
+    ("Slope length", "9"),
+    ("Calcium in the pool", "1900"),
+    ("Calcium in tap water", "120"),
+    ("Calcium target", "300"),
+    ("Stabilizer in the pool", "110"),
+    ("Stabilizer in tap water", "4"),
+    ("Stabilizer target", "45"),
+    ("Salt in the pool", "3000"),
+    ("Salt in tap water", "150"),
+    ("Salt target", "3400"),
+    ("Deepest safe drain", "140"),
+    ("Refill flow", "60"),
+    ("Water price", "2.35"),
+  ] {
+    tab.type(label, text)
+  }
+
+  expect tab.texts(css(".summary > *")) == [
+    "Drain and refill twice",
+    "Lower the water 140 cm for drain 1, and 126 cm for drain 2.",
+    "Calcium governs: it needs 2 drains, where stabilizer needs 1.",
+  ]
+  expect tab.texts(css("#chart-calcium ol b")) == ["1,900", "652", "300"]
+  expect tab.texts(css("#chart-stabilizer ol b")) == ["110", "36", "15"]
+  expect tab.texts(css(".totals dt + dd")) == ["444,543 L", "123 h 30 min", "$1,044.68", "966 kg"]
+}
+
 test "the page says why a reading governs" {
   tab = open_tab("/")
   tab.type("Stabilizer target", "30")

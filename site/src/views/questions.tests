@@ -19,6 +19,18 @@ test "each shape holds what geometry says" {
   expect tab.texts(css(".holds b")) == ["84,603 gal"]
 }
 
+test "each reading's field is in the column that its heading names" {
+  tab = open_tab("/")
+  expect tab.texts(css(".readings > span")) == ["In ppm", "Pool", "Tap water", "Target"]
+  expect tab.texts(css(".readings > b")) == ["Calcium", "Stabilizer", "Salt"]
+  for row, name in ["Calcium", "Stabilizer", "Salt"] {
+    for column, heading in ["in the pool", "in tap water", "target"] {
+      input = css(".readings input:nth-of-type({3 * row + column + 1})")
+      expect tab.attribute(input, "aria-label") == "{name} {heading}"
+    }
+  }
+}
+
 test "a mistake stays as it was typed, with its reason, until it's corrected" {
   tab = open_tab("/")
   tab.type("Width", "wide")
