@@ -76,6 +76,7 @@ pub fn Form.amount(self, field: Field) -> Int fails Problem {
   claim succeeds
     == (is_filled_in and @typed(field) is some(number) and least <= number <= field.most)
   claim if succeeds { @typed(field) == result }
+  claim never panics
 
   entry = @entries.get(field) else fail Problem { field, message: "Fill this in." }
   if entry.text.is_blank() { fail Problem { field, message: "Fill this in." } }
@@ -104,6 +105,19 @@ fn Form.has_level_floor(self) -> Bool {
   (@amount(:shallow) == @amount(:deep)) catch _ { false }
 }
 
+pub spec fn Form.is_complete(self) -> Bool {
+  every field: Field {
+    if @needs(field) { @amount(field) succeeds }
+  }
+}
+
+pub spec fn Form.floor_fits(self) -> Bool fails Problem {
+  if @amount(:shallow) == @amount(:deep) { return true }
+
+  past_shelf = @amount(:length) - @amount(:shelf)
+  @amount(:shallow) < @amount(:deep) and past_shelf > 0 and past_shelf >= @amount(:slope)
+}
+
 // A level floor has no slope, so the two fields for that are ignored.
 pub spec fn Form.describes(self, shape: Shape) -> Bool {
   has_outline = match shape.outline {
@@ -122,6 +136,8 @@ pub spec fn Form.describes(self, shape: Shape) -> Bool {
 
 pub fn Form.shape(self) -> Shape fails Problem {
   claim if succeeds { @describes(result) }
+  claim if @is_complete() { succeeds == @floor_fits() }
+  claim never panics
 
   (length, width) = (@amount(:length), @amount(:width))
   (shallow, deep) = (@amount(:shallow), @amount(:deep))
@@ -174,7 +190,20 @@ fn Form.job(self) -> Job fails Problem {
   Job { pool, limit, calcium, stabilizer }
 }
 
+// A form is only refused for a bad field, a floor that doesn't fit or a limit that leaves no water.
+pub spec fn Form.is_sound(self) -> Bool {
+  @is_complete()
+    and @shape() returns shape
+    and @amount(:limit) returns limit
+    and Pool(shape).water_left(limit) > 0
+}
+
 pub fn Form.estimate(self) -> Estimate fails Problem {
+  claim succeeds == @is_sound()
+
+  // A curved pool's areas come from floats, so it's only tested that they're in range.
+  claim never panics except [Shape.area_between, Shape.area_past_middle]
+
   // The plan is for what was typed and chosen.
   claim if succeeds {
     job = result.plan.job
@@ -214,6 +243,10 @@ pub fn Form.estimate(self) -> Estimate fails Problem {
 
 // Each field that's wrong by itself, and then the first that disagrees with another.
 pub fn Form.problems(self) -> List<Problem> {
+  // The page always has a plan or a reason to show, and never both.
+  claim result.is_empty() == @is_sound()
+  claim never panics except [Shape.area_between, Shape.area_past_middle]
+
   var problems = List<Problem>()
   for field in Field.all {
     if @needs(field) {
