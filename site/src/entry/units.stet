@@ -66,10 +66,12 @@ fn without_commas(text: Str) -> Text {
   text.replace(",", if is_thousands { "" } else { "." })
 }
 
-// Writes up to three decimals. It rounds down, so that no drain is shown as deeper than it is.
-pub fn Unit.number(self, amount: Int) -> Text {
+pub type Places = Int where 1 <= it <= 6
+
+// Writes up to `places` decimals. It rounds down, so that no drain is shown as deeper than it is.
+pub fn Unit.number(self, amount: Int, places: Places = 3) -> Text {
   whole = (amount / @size).with_commas()
-  var decimals = (amount % @size * 1000 / @size).zero_pad(3)
+  var decimals = (amount % @size * 10.pow(places) / @size).zero_pad(places)
   while decimals.ends_with("0") { decimals.truncate(decimals.size - 1) }
   if decimals.is_empty() { whole } else { "{whole}.{decimals}" }
 }

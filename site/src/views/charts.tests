@@ -31,6 +31,19 @@ test "a level a hair above the tap water's isn't rounded down onto its target" {
   expect tab.is_visible("Calcium is left at 181 ppm.")
 }
 
+test "a level that's typed with many decimals isn't shown as its target, or as the tap water's" {
+  tab = open_tab("/")
+  tab.type("Calcium target", "180.0004")
+  expect tab.texts(css("#chart-calcium .legend li")) == ["Target 180.0004 ppm", "Tap water 180 ppm"]
+  expect tab.is_visible(
+    "Calcium falls from 950 to 180.0004 ppm, which meets its target of 180.0004."
+  )
+
+  tab.type("Calcium in the pool", "350.000001")
+  tab.type("Calcium target", "350")
+  expect tab.texts(css("#chart-calcium .over b")) == ["350.000001"]
+}
+
 test "a pool with no stabilizer at all still has a chart" {
   tab = open_tab("/")
   tab.type("Stabilizer in the pool", "0")

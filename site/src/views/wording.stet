@@ -89,7 +89,8 @@ pub fn outlook(plan: Plan, mineral: Mineral) -> Text {
   }
 }
 
-pub fn exact(level: Level) -> Text { unit_of(:level, :us).number(level) }
+// A level is in millionths of a ppm, so two that differ are never written alike.
+pub fn exact(level: Level) -> Text { unit_of(:level, :us).number(level, places: 6) }
 
 pub fn forecast(level: Level, reading: Reading) -> Text { exact(rounded_for_show(level, reading)) }
 

@@ -53,3 +53,10 @@ test "a caretaker who follows the words makes the plan's drains" (
     expect 0 <= 1000 * (drop - told[index]) < unit_of(:drop, units).size + 1000
   }
 }
+
+test "a forecast reads back on the same side of its target" (level: Level, about: Reading) {
+  unit = unit_of(:level, :us)
+  shown = unit.read(forecast(level, about)) else panic("that isn't a level")
+  expect unit.read(exact(about.target)) == about.target
+  expect level <= shown < level + ppm and (shown <= about.target) == (level <= about.target)
+}
