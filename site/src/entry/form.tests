@@ -21,6 +21,19 @@ test "a limit is read in the units that it was typed in" {
   expect form.estimate().plan.drops.max() == 50 * centimeter
 }
 
+// To get from 950 to 775 ppm, 22.7% of the water has to go, which is 15.17 in or 38.53 cm.
+test "a short drain stops at a half inch, or at a centimeter" {
+  var form = example_with(:calcium_target, "775")
+  form.enter(:stabilizer_target, "160")
+  expect form.estimate().plan.drops == [31 * inch / 2]
+  expect Form { ..form, units: :metric }.estimate().plan.drops == [39 * centimeter]
+}
+
+test "a beach entry, free water and any level may be 0" {
+  refused = Field.all.filter(field => not example_with(field, "0").problems().is_empty())
+  expect refused == [:length, :width, :deep, :limit, :flow]
+}
+
 test "a field that's wrong by itself is told why" {
   expect complaints(example_with(:width, " ")) == ["width: Fill this in."]
   expect complaints(example_with(:price, "free")) == ["price: Enter a number."]
@@ -51,7 +64,13 @@ test "measurements have to fit together" {
 
 test "a field that isn't needed may be blank" {
   var form = Form { ..example_with(:deep, "3.5"), has_salt: false }
-  form.enter(each(Field.slope, Field.wing_width, Field.salt_now), "")
+  form.enter(
+    each(
+      Field.shelf, Field.slope, Field.wing_length, Field.wing_width, Field.salt_now, Field.salt_tap,
+      Field.salt_target,
+    ),
+    "",
+  )
   expect complaints(form) == [] and form.estimate().salt is none
 }
 

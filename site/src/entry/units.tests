@@ -12,6 +12,23 @@ test "a comma before three digits separates thousands, unless nothing is before 
   expect meters.read(each("0,915", ",915")) == 915_000
 }
 
+type Millionths = Int where 0 <= it < 1_000_000
+
+test "a limit is read to the micrometer, and never as deeper than it's written" (
+  whole: u16,
+  decimals: Millionths,
+) {
+  written = Int(whole) * 1_000_000 + decimals
+  for (units, micrometers) in [(Units.us, 25_400), (Units.metric, 10_000)] {
+    for text in [
+      "{Int(whole).with_commas()}.{decimals.zero_pad(6)}",
+      "{whole},{decimals.zero_pad(6)}",
+    ] {
+      expect unit_of(:drop, units).read(text) == written * micrometers / 1_000_000
+    }
+  }
+}
+
 test "what isn't a number isn't read" {
   expect feet.read(each("", "deep", "3..5", "1,2,3", "3'-6", "'", "NaN", "1e99")) is none
 }
@@ -41,4 +58,11 @@ test "totals" {
   expect Units.metric.bags(25_000_000) == "1 bag of 25 kg"
   expect [hours(59), hours(60), hours(605)] == ["59 min", "1 h", "10 h 5 min"]
   expect dollars(123_405) == "$1,234.05" and percent(2, 3) == "67%"
+}
+
+test "a pound over a full bag takes another bag" {
+  // A tonne is 2,204.62 lb, and 18.6 kg is 41.
+  expect Units.us.weight(1000 * 1_000_000_000) == "2,204,623 lb"
+  expect Units.us.bags(18_600_000) == "2 bags of 40 lb"
+  expect Units.metric.bags(26_000_000) == "2 bags of 25 kg"
 }
