@@ -44,6 +44,12 @@ test "a level that's typed with many decimals isn't shown as its target, or as t
   expect tab.texts(css("#chart-calcium .over b")) == ["350.000001"]
 }
 
+test "a reading that's on target already is still diluted for the other's sake" {
+  tab = open_tab("/")
+  tab.type("Stabilizer target", "200")
+  expect tab.is_visible("Stabilizer goes from 160 to 36 ppm, and stays within its target of 200.")
+}
+
 test "a pool with no stabilizer at all still has a chart" {
   tab = open_tab("/")
   tab.type("Stabilizer in the pool", "0")

@@ -42,3 +42,9 @@ test "a waterline below the shallow floor starts where it meets the slope" {
   expect tab.texts(css(".waterline")) == ["Drain 1: 59 in"]
   expect top_and_left(tab, ".waterline") == ("61.46%", "46.45%")
 }
+
+test "a waterline that's level with the shallow floor starts at the top of the slope" {
+  tab = open_tab("/")
+  tab.type("Deepest safe drain", "42")
+  expect top_and_left(tab, ".waterline:not(.shorter)") == ("43.75%", "33.33%")
+}

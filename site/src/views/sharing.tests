@@ -26,6 +26,30 @@ test "the copied plan doesn't leave out a target that's missed" {
   expect tab.copied()?.contains("Calcium can't reach 180 ppm by partial drains") == true
 }
 
+test "the copied plan tells the limit from the drains, and the salt to add from the salt lost" {
+  tab = open_tab("/")
+  tab.type("Deepest safe drain", "72")
+  tab.type("Salt target", "500")
+  tab.click("Copy plan")
+  lines = (tab.copied() else "").lines().map(line => "{line}")
+  expect lines[1] == "The pool holds 74,899 gal, and may be lowered 72 in at most."
+  expect lines[5] == "Lower the water 59 in."
+  expect lines[9] == "Salt to add after the last refill: 0 lb"
+}
+
+test "a copied plan with no drains has no instruction or totals" {
+  tab = open_tab("/")
+  tab.type("Calcium target", "950")
+  tab.type("Stabilizer target", "200")
+  tab.click("Copy plan")
+  expect tab.copied() == """
+    No drain is needed.
+    The pool holds 74,899 gal, and may be lowered 24 in at most.
+    Calcium is at 950 ppm, which is within its target of 950.
+    Stabilizer is at 160 ppm, which is within its target of 200.
+    """
+}
+
 test "a printout has the plan, and no controls" {
   tab = open_tab("/")
   controls = ["Length", "Print", "Play", "Equal drains"]
