@@ -35,7 +35,6 @@ pub proof fn never_gives_up_too_soon(plan: Plan, mineral: Mineral, drops: [Depth
   }
 
   if plan.verdict(reading) is :needs_too_many_drains and drops.size <= 50 {
-    prove plan.job.need(reading) is :too_many_drains
     deepest_drains_do_most(plan.job, reading, drops)
   }
 }

@@ -122,9 +122,10 @@ pub proof fn thirstier_reading_governs(job: Job, mineral: Mineral) {
     }
   }
 
-  // The share that puts this reading exactly on its target settles it.
   (mine, other) = (job.reading(mineral), job.reading(mineral.other()))
   (allowed, excess) = (mine.target - mine.tap, mine.now - mine.tap)
+
+  // The share that puts this reading exactly on its target settles it.
   prove mine.can_keep(allowed, excess)
   prove other.can_keep(allowed, excess) == job.is_governed_by(mineral)
 }

@@ -54,6 +54,7 @@ pub fn Plan.new(job: Job, style: Style, mark: TapeMark) -> Plan {
     // target.
     invariant drops.size == count and job.is_done_by(drops)
 
+    // The two marks close in on the point where drains start to be enough.
     invariant drops == in_style(style, job, min(enough * mark, job.limit))
     invariant too_few < enough and not job.is_done_by(in_style(style, job, too_few * mark))
 
@@ -62,6 +63,7 @@ pub fn Plan.new(job: Job, style: Style, mark: TapeMark) -> Plan {
     if job.is_done_by(proposed) { (enough, drops) = (marks, proposed) } else { too_few = marks }
   }
 
+  // The next mark up is too little, and so is anything above it.
   prove every higher in 0..=too_few * mark { not job.is_done_by(in_style(style, job, higher)) } by {
     deeper_drains_do_it_too(job, in_style(style, job, higher), in_style(style, job, too_few * mark))
   }
@@ -80,6 +82,7 @@ proof fn a_drain_of_nothing_is_too_little(style: Style, job: Job) {
   require job.drain_count() > 0
   claim not job.is_done_by(in_style(style, job, 0))
 
+  // At best that's one drain fewer than the job needs.
   fewer = List.filled(job.drain_count() - 1, job.limit)
   prove not job.is_done_by(fewer)
   prove in_style(:least_water, job, 0)[..job.drain_count() - 1] == fewer

@@ -106,7 +106,6 @@ pub proof fn straight_pool_on_its_slope(pool: Pool, drop: Depth) {
   parts = pool.slices
   straight_pool_adds_up(pool, drop)
   prove parts[2].water_left(drop) == deep_end
-  prove pool.water_left(drop) - deep_end == parts[1].water_left(drop)
   slice.bare_slope_holds_a_wedge(parts[1], drop)
 }
 
