@@ -30,32 +30,61 @@ The spec doesn't settle these, so this is what the page does today.
 
 ## The rules, and what's proved
 
-These are proved for every input, in site/src/rules.
+These are proved for every input, in site/src/rules unless another file is named. The proofs start
+at the number that's read from each field, and stop at the numbers that are handed to the screen.
 
+- **The plan is for what was typed:** the limit, the shape, the readings, the flow, the price and the
+  chosen style of drains. A form gets a plan unless a field that's needed has no number in its range,
+  the floor doesn't fit the pool, or the limit leaves no water. Then, and only then, it gets a reason
+  (entry/form.stet).
 - **A plan is a whole number of drains, and none is deeper than the limit** or empties the pool.
+- **The waterlines are the plan's drains.** They name each drain once, in order, at its own depth.
+  There are at most two, and a second is the higher.
+- **Volume follows the floor's slope.** At every waterline, a rectangle or an L holds what geometry
+  says, to a cubic micrometer. For any outline, a deeper drain never leaves more water, and none is
+  left at the deep end's floor. How much a curved pool holds is only tested, so for those pools the
+  other rules are proved of the volumes that the page works out.
+- **Each refill's level is the exact mix of old and new water,** rounded up by less than a millionth
+  of a ppm. The rules below go by those levels. Rounding one up to a whole ppm for the screen never
+  moves it across its target (views/wording.stet).
 - **A target at or below the tap water's level is never reported as reached.** A reading above such
   a target stays above it after any number of partial drains.
-- **Volume follows the floor's slope.** Over any stretch of floor, a drain takes a full slab of
-  water until the floor shows, and after that the wedge that's left shrinks with the square of its
-  depth. A deeper drain never leaves more water, and a full rectangular pool holds its width times
-  the area of its side wall. Beyond that, cutting a pool into those stretches is only tested.
 - **A plan brings each reading that's over its target down to it,** if that target is above the tap
   water's level and 50 drains to the limit would get there. No fewer drains within the limit would
   do that, whatever their depths.
-- **If there are drains, some reading governs,** and it needs every one of them.
-- **Each refill's level is the exact mix of old and new water,** rounded up by less than a millionth
-  of a ppm. Rounding it for the screen never moves it across its target (views/wording.stet).
+- **A drain that stops short of the limit stops at a mark of the tape,** and any higher mark would
+  miss a target. Either all the drains are alike, or all but the last go to the limit, as chosen.
+- **If there are drains, the reading that needs the most of them governs.** When both need as many,
+  one governs just if any share of fresh water that's enough for it is enough for both.
+- **Calcium or stabilizer is listed for a warning just if it ends over its target,** and "No drain is
+  needed" is the headline just if both are within their targets today (views/wording.stet).
+- **A miss is given the right reason.** A reading needs purer water just if it's over a target that's
+  at or below the tap's level. It needs too many drains only if its target is above that level, and
+  no 50 drains within the limit would reach it. It's pushed over just if it starts within its target
+  and ends above it, and then the tap water is above it too. One that's said to stay within its
+  target does so after every refill.
+- **The fresh water is what it takes to fill the pool from each waterline.** Its time is rounded up
+  to a minute, and its cost to the nearest cent.
+- **The salt to add is the fewest milligrams that bring the refilled pool to its target,** and the
+  salt that's lost is the fewest that bring it back to today's level.
 
 ## What's only tested
 
-- The volumes of L-shaped and curved pools, and of a rectangle that's partly drained. They're
-  compared with answers worked out by hand, and all but the L with a slow model, to within 0.01% of
-  the full pool.
-- That a drain which stops short of the limit is the shallowest that will do, to half an inch or a
-  centimeter, and which reading governs when both need as many drains.
-- Refill time, cost and salt.
-- Reading what's typed, the limit included, converting units, and saving.
-- All that the page shows. Its tests read back the sentences, the totals, the table and the drawings.
+- The volumes of curved pools. They're compared with answers worked out by hand, and every outline
+  is compared with a slow model, to within 0.01% of the full pool.
+- Turning a field's text into a number, the limit included. That covers each field's unit and range,
+  which fields are needed, and that the tape has a mark at each half inch or centimeter.
+- Turning numbers into text, which covers converting units and counting bags. A depth is written
+  rounded down to a thousandth of an inch or a centimeter, and a level in full.
+- All that the page shows, such as the advice for each reason. Its tests read back the sentences, the
+  totals, the table, the drawings and the copied plan, and check that each label leads to its field.
+- Saving.
+
+## What's checked as it runs
+
+Apart from a curved pool's areas, which come from floats, it's proved that making a plan from a form
+can't panic. Those areas, the total of the water and the views' arithmetic are checked on every call,
+and panic if they're out of range. The tests try them on the largest pools.
 
 ## What it takes for granted
 
@@ -70,7 +99,7 @@ ft long or wide, and 50 ft deep. The page can't tell what depth of drain is safe
 | In site/src | What it has |
 |-|-|
 | rules/ | The geometry, the dilution and the plan, with their claims |
-| entry/ | Units, and how typed text becomes a plan or a list of problems |
+| entry/ | Units, and how typed text becomes a plan or a list of problems, with its claims |
 | worksheet.stet | The saved form, and what follows from it |
 | views/ | The form, the cross-section, the charts and the table |
 
