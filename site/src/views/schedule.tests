@@ -37,9 +37,16 @@ test "the salt that's lost is told apart from the salt to add" {
   expect tab.texts(css("#salt-advice")) == [
     "The pool loses 1,464 lb of salt. Add 1,589 lb after the last refill, to bring it to 3,400 ppm.",
   ]
-  tab.type("Salt target", "800")
-  expect tab.texts(css("#salt-advice"))
-    == ["The pool loses 1,464 lb of salt. None has to be added to reach 800 ppm."]
+}
+
+// The tap water has 200 ppm.
+test "salt that ends over its target isn't said to reach it" {
+  tab = open_tab("/")
+  target = each("800", "200", "100")
+  tab.type("Salt target", target)
+  expect tab.texts(css("#salt-advice")) == [
+    "The pool loses 1,464 lb of salt. It ends at 859 ppm, which is over its target of {target}, so add none.",
+  ]
 }
 
 test "no column is cut off, at any width of window" {
