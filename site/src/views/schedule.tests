@@ -1,4 +1,8 @@
 import test_tabs { BrowserTab, css, open_tab }
+import ../entry/field { Field }
+import ../entry/form { Form }
+import ../entry/units { Units }
+import ../rules/measures { liter, ppm }
 
 with test_tabs
 
@@ -47,6 +51,42 @@ test "salt that ends over its target isn't said to reach it" {
   expect tab.texts(css("#salt-advice")) == [
     "The pool loses 1,464 lb of salt. It ends at 859 ppm, which is over its target of {target}, so add none.",
   ]
+}
+
+type SaltPpm = Int where 0 <= it <= 6000
+
+fn figure(word: Str) -> F64 {
+  word.replace(",", "").to_float() else panic("that isn't a number")
+}
+
+test "a caretaker who follows the advice on salt ends at the level that it names" (
+  now: SaltPpm,
+  tap: SaltPpm,
+  target: SaltPpm,
+  units: Units,
+) {
+  var form = Form { ..Form.example(), units }
+  for (field, level) in [
+    (Field.salt_now, now),
+    (Field.salt_tap, tap),
+    (Field.salt_target, target),
+  ] {
+    form.enter(field, "{level}")
+  }
+
+  estimate = form.estimate()
+  salt = estimate.salt else panic("the example is a saltwater pool")
+  advice = salt_advice(estimate, salt)
+  words = advice.words().list()
+  added = if words.find("Add") is some(at) { figure(words[at + 1]) } else { 0.0 }
+  named =
+    figure(words[(words.find_where(word => word.starts_with("ppm")) else panic("no level")) - 1])
+
+  // A weight is rounded, and half a kilogram is under 2 ppm of this pool.
+  milligrams = added * if units is :us { 453_592.37 } else { 1_000_000.0 }
+  liters = F64(estimate.plan.job.pool.volume()) / F64(liter)
+  end = F64(estimate.plan.final_level(salt)) / F64(ppm) + milligrams / liters
+  expect (named - end).abs() < 2.0
 }
 
 test "no column is cut off, at any width of window" {
