@@ -86,9 +86,11 @@ fn salt_advice(estimate: Estimate, salt: Reading) -> Text {
   (lost, needed) = (salt_lost(estimate.plan, salt), salt_to_add(estimate.plan, salt))
   loss = "The pool loses {estimate.units.weight(lost)} of salt."
   target = wording.exact(salt.target)
-  if estimate.units.whole_weight(needed) == 0 {
-    return "{loss} None has to be added to reach {target} ppm."
+  if estimate.units.whole_weight(needed) > 0 {
+    return "{loss} Add {estimate.units.weight(needed)} after the last refill, to bring it to {target} ppm."
   }
 
-  "{loss} Add {estimate.units.weight(needed)} after the last refill, to bring it to {target} ppm."
+  level = estimate.plan.final_level(salt)
+  miss = if level > salt.target { ", which is over its target of {target}" } else { "" }
+  "{loss} It ends at {wording.forecast(level, salt)} ppm{miss}, so add none."
 }

@@ -41,6 +41,9 @@ test "the salt that's lost is told apart from the salt to add" {
   expect tab.texts(css("#salt-advice")) == [
     "The pool loses 1,464 lb of salt. Add 1,589 lb after the last refill, to bring it to 3,400 ppm.",
   ]
+  for label in ["Salt in the pool", "Salt target"] { tab.type(label, "200") }
+  expect tab.texts(css("#salt-advice"))
+    == ["The pool loses 0 lb of salt. It ends at 200 ppm, so add none."]
 }
 
 // The tap water has 200 ppm.
