@@ -149,6 +149,24 @@ test "salt is only asked for when it's needed" {
   expect tab.count(css("#total-salt")) == 0
 }
 
+// It holds 2,000 liters, and a drain of 7 cm takes 210 ppm of salt, which is 420 grams.
+test "a spa is told of the little salt that it needs" {
+  tab = open_tab("/")
+  tab.click("Meters, liters")
+  for (label, text) in [
+    ("Length", "2"), ("Width", "1"), ("Shallow depth", "1"), ("Deep depth", "1"),
+    ("Calcium in the pool", "362"), ("Stabilizer in the pool", "40"),
+  ] {
+    tab.type(label, text)
+  }
+
+  expect tab.texts(css(".instruction")) == ["Lower the water 7 cm."]
+  expect tab.texts(css("#total-salt dd")) == ["0.42 kg", "1 bag of 25 kg"]
+  expect tab.texts(css("#salt-advice")) == [
+    "The pool loses 0.42 kg of salt. Add 0.42 kg after the last refill, to bring it to 3,200 ppm.",
+  ]
+}
+
 test "a mistake takes the old plan away, and leads to its field" {
   tab = open_tab("/")
   tab.type("Width", "")
