@@ -66,3 +66,24 @@ test "a pound over a full bag takes another bag" {
   expect Units.us.bags(18_600_000) == "2 bags of 40 lb"
   expect Units.metric.bags(26_000_000) == "2 bags of 25 kg"
 }
+
+// These run from a milligram to 65 tonnes, with as many small weights as large ones.
+test "a weight is written to within half a percent or 5 grams, and its bags hold that much" (
+  digits: u16,
+  units: Units,
+) {
+  milligrams_each = if units is :us { 453_592.37 } else { 1_000_000.0 }
+  for zeros in 0..=6 {
+    milligrams = Int(digits) * 10.pow(zeros)
+    written = first_figure(units.weight(milligrams))
+    error = written * milligrams_each - F64(milligrams)
+    expect error.abs() <= max(F64(milligrams) / 200.0, 5000.0) + 0.001
+
+    spare = first_figure(units.bags(milligrams)) * F64(units.bag) - written
+    expect 0.0 <= spare < F64(units.bag)
+  }
+}
+
+fn first_figure(text: Str) -> F64 {
+  text.cut(' ').0.replace(",", "").to_float() else panic("that isn't a number")
+}
