@@ -95,16 +95,23 @@ pub fn Units.volume(self, water: Volume) -> Text {
 }
 
 pub fn Units.weight(self, milligrams: Int) -> Text {
-  "{@whole_weight(milligrams).with_commas()} {@weight_symbol}"
+  unit = Unit { symbol: @weight_symbol, size: 100 }
+  "{unit.number(@rounded_weight(milligrams))} {unit.symbol}"
 }
 
 pub fn Units.bags(self, milligrams: Int) -> Text {
-  "{@whole_weight(milligrams).ceil_div(@bag).with_noun("bag", "bags")} of {@bag} {@weight_symbol}"
+  bags = @rounded_weight(milligrams).ceil_div(100 * @bag)
+  "{bags.with_noun("bag", "bags")} of {@bag} {@weight_symbol}"
 }
 
-pub fn Units.whole_weight(self, milligrams: Int) -> Int {
+// In hundredths of a pound or a kilogram. A spa needs little salt, so a small weight keeps three
+// figures.
+pub fn Units.rounded_weight(self, milligrams: Int) -> Int {
   micrograms_each = if self is :us { 453_592_370 } else { 1_000_000_000 }
-  nearest(i128(milligrams) * 1000, micrograms_each)
+  micrograms = i128(milligrams) * 1000
+  whole = micrograms / micrograms_each
+  step = if whole < 10 { 1 } else if whole < 100 { 10 } else { 100 }
+  nearest(micrograms * 100, micrograms_each * step) * step
 }
 
 pub fn hours(minutes: Int) -> Text {

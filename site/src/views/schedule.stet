@@ -86,7 +86,7 @@ fn salt_advice(estimate: Estimate, salt: Reading) -> Text {
   (lost, needed) = (salt_lost(estimate.plan, salt), salt_to_add(estimate.plan, salt))
   loss = "The pool loses {estimate.units.weight(lost)} of salt."
   target = wording.exact(salt.target)
-  if estimate.units.whole_weight(needed) > 0 {
+  if estimate.units.rounded_weight(needed) > 0 {
     return "{loss} Add {estimate.units.weight(needed)} after the last refill, to bring it to {target} ppm."
   }
 

@@ -34,7 +34,7 @@ view SaltTotal(estimate: Estimate, salt: Reading) {
 
   <div id="total-salt">
     <dt><Icon name={icons.package}/>"Salt to add"</dt>
-    if estimate.units.whole_weight(needed) > 0 {
+    if estimate.units.rounded_weight(needed) > 0 {
       <dd>{estimate.units.weight(needed)}</dd>
       <dd>{estimate.units.bags(needed)}</dd>
     } else {
