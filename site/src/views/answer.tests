@@ -36,6 +36,15 @@ test "in metric, the last drain stops at a whole centimeter" {
   expect tab.texts(css(".totals dt + dd")) == ["352,645 L", "58 h 47 min", "$705.29", "664 kg"]
 }
 
+test "the totals quote the flow and the price as they were typed" {
+  tab = open_tab("/")
+  tab.type("Refill flow", "7.3")
+  expect tab.texts(css("#total-time dd"))[1] == "at 7.3 gal/min"
+  tab.click("Meters, liters")
+  tab.type("Water price", "2.35")
+  expect tab.texts(css("#total-cost dd"))[1] == "at $2.35 per m³"
+}
+
 // The pool holds 326 m³, and 97.28 at the limit. Calcium lets the second drain leave 110.48, and a
 // drop of 125 cm leaves 111.13, where one of 126 leaves 110.18.
 test "every field reaches the plan, with a different number in each" {
