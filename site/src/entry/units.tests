@@ -50,6 +50,17 @@ test "what's written reads back to within a thousandth" (
   expect 0 <= amount - read_back <= unit.size / 1000 + 1
 }
 
+test "a number that's typed with up to three decimals is written as the same number" (
+  quantity: Quantity,
+  units: Units,
+  thousandths: u32,
+) {
+  unit = unit_of(quantity, units)
+  typed = "{thousandths / 1000}.{Int(thousandths % 1000).zero_pad(3)}"
+  written = unit.number(Int(unit.read(typed) else panic("it didn't read")))
+  expect Number.read(written.replace(",", "")) == Number.read(typed)
+}
+
 test "totals" {
   expect Units.us.volume(i128(gallon) * 1000) == "1,000 gal"
   expect Units.metric.volume(i128(gallon) * 1000) == "3,785 L"
