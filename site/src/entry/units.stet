@@ -68,10 +68,15 @@ fn without_commas(text: Str) -> Text {
 
 pub type Places = Int where 1 <= it <= 6
 
-// Writes up to `places` decimals. It rounds down, so that no drain is shown as deeper than it is.
+// Writes up to `places` decimals. What's written never reads back as more, so that no drain is
+// shown as deeper than it is.
 pub fn Unit.number(self, amount: Int, places: Places = 3) -> Text {
   whole = (amount / @size).with_commas()
-  var decimals = (amount % @size * 10.pow(places) / @size).zero_pad(places)
+  (rest, scale) = (amount % @size, 10.pow(places))
+
+  // Reading rounds down, so the decimals that were typed may be just above the amount.
+  above = (rest * scale).ceil_div(@size)
+  var decimals = (if above * @size / scale == rest { above } else { above - 1 }).zero_pad(places)
   while decimals.ends_with("0") { decimals.truncate(decimals.size - 1) }
   if decimals.is_empty() { whole } else { "{whole}.{decimals}" }
 }
