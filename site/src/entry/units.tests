@@ -12,6 +12,11 @@ test "a comma before three digits separates thousands, unless nothing is before 
   expect meters.read(each("0,915", ",915")) == 915_000
 }
 
+test "a comma that can't be separating thousands isn't dropped" {
+  expect meters.read(each("00,915", "+0,915", "+,915")) == 915_000
+  expect meters.read(each("1.2,500", "1,000.5,5")) is none
+}
+
 type Millionths = Int where 0 <= it < 1_000_000
 
 test "a limit is read to the micrometer, and never as deeper than it's written" (
