@@ -17,6 +17,28 @@ test "a comma that can't be separating thousands isn't dropped" {
   expect meters.read(each("1.2,500", "1,000.5,5")) is none
 }
 
+const pieces: List<Text> = ["", "0", "1", "25", "915", ",", ".", "+", "e1"]
+
+// Whether the only commas are those that would be written in the number's whole part.
+fn is_grouped_by_thousands(text: Str) -> Bool {
+  whole = text.cut('.').0
+  grouped = (whole.replace(",", "").to_int() else return false).with_commas()
+  whole.ends_with(grouped) and text.split(',').list().size == grouped.split(',').list().size
+}
+
+test "a comma is a decimal point, unless it's just where the number's thousands would put it" {
+  texts = List.filled_by(pieces.size.pow(5), choice => {
+    List.filled_by(5, at => pieces[choice / pieces.size.pow(at) % pieces.size]).join("")
+  })
+
+  misread = texts.first_where(text => {
+    meant = text.replace(",", if is_grouped_by_thousands(text) { "" } else { "." })
+    meters.read(text) is some(amount) and meters.read(meant) != amount
+  })
+
+  expect misread == none
+}
+
 type Millionths = Int where 0 <= it < 1_000_000
 
 test "a limit is read to the micrometer, and never as deeper than it's written" (
