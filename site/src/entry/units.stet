@@ -60,10 +60,11 @@ fn read_multiple(text: Str, size: Int) -> i128? {
 
 // The comma in "3,200" separates thousands, but those in "1,5" and "0,915" are decimal points.
 fn without_commas(text: Str) -> Text {
-  (before, some(after)) = text.cut(',') else return text
-  groups = after.cut('.').0.split(',').list()
-  is_thousands = groups.all(group => group.size == 3) and before != "0" and before != ""
-  text.replace(",", if is_thousands { "" } else { "." })
+  whole = text.cut('.').0
+  (before, some(after)) = whole.cut(',') else return text
+  is_thousands = before.to_int() is some(1..=999 | -999..=-1)
+    and after.split(',').list().all(group => group.size == 3 and group.parse_digits(10) is not none)
+  whole.replace(",", if is_thousands { "" } else { "." }) + text[whole.size..]
 }
 
 pub type Places = Int where 1 <= it <= 6
