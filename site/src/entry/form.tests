@@ -21,6 +21,10 @@ test "a limit is read in the units that it was typed in" {
   expect form.estimate().plan.drops.max() == 50 * centimeter
 }
 
+test "a limit may have an inch mark" {
+  expect example_with(:limit, "24\"").job() == Form.example().job()
+}
+
 // To get from 950 to 775 ppm, 22.7% of the water has to go, which is 15.17 in or 38.53 cm.
 test "a short drain stops at a half inch, or at a centimeter" {
   var form = example_with(:calcium_target, "775")
