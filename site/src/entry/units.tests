@@ -7,6 +7,21 @@ test "feet may be written with decimals or with inches" {
   expect meters.read("3'6") is none
 }
 
+test "a length may be marked in feet, in inches or in both, whichever its field is in" (
+  whole_feet: u8,
+  half_inches: u8,
+) {
+  inches = "{half_inches / 2}.{half_inches % 2 * 5}"
+  (in_feet, in_inches) = (Int(whole_feet) * foot, Int(half_inches) * inch / 2)
+  for unit in [feet, unit_of(:drop, :us)] {
+    for (foot_mark, inch_mark) in [("'", "\""), ("’", "”")] {
+      expect unit.read("{whole_feet}{foot_mark}") == in_feet
+      expect unit.read("{whole_feet}{foot_mark} {inches}{inch_mark}") == in_feet + in_inches
+      expect unit.read("{inches}{inch_mark}") == in_inches
+    }
+  }
+}
+
 test "a comma before three digits separates thousands, unless nothing is before it" {
   expect unit_of(:level, :us).read("3,200") == 3200 * ppm
   expect meters.read(each("0,915", ",915")) == 915_000
