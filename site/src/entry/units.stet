@@ -44,12 +44,14 @@ pub fn Unit.read(self, text: Str) -> i128? {
   read_multiple(text, @size)
 }
 
-// Reads a length such as 3'6". A phone's keyboard may have curled the marks.
+// Reads a length such as 3'6" or 42". A phone's keyboard may have curled the marks.
 fn read_feet_and_inches(text: Str) -> i128? {
-  straight = text.replace("’", "'").replace("”", "\"")
-  (feet, some(rest)) = straight.trim().cut('\'') else return none
-  inches = if rest.is_empty() { "0" } else { rest.strip_suffix("\"") else rest }
+  straight = text.trim().replace("’", "'").replace("”", "\"")
   if straight.has('-') { return none }
+
+  (feet, some(rest)) =
+    straight.cut('\'') else return read_multiple(try straight.strip_suffix("\""), inch)
+  inches = if rest.is_empty() { "0" } else { rest.strip_suffix("\"") else rest }
   (try read_multiple(feet, foot)) + (try read_multiple(inches, inch))
 }
 
