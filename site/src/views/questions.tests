@@ -53,6 +53,17 @@ test "changing units and back loses nothing" {
   expect tab.value("Shallow depth") == "3'6\"" and tab.value("Width") == "32.808"
 }
 
+test "feet and inches that were typed among meters are read once the units are feet" {
+  tab = open_tab("/")
+  tab.click("Meters, liters")
+  tab.type("Shallow depth", "3'6")
+  expect tab.texts(css("small.danger")) == ["Enter a number."]
+  tab.click("Feet, gallons")
+  expect tab.count(css("small.danger")) == 0 and tab.texts(css(".holds b")) == ["74,899 gal"]
+  tab.click("Meters, liters")
+  expect tab.value("Shallow depth") == "1.066"
+}
+
 test "a length that's too long in meters still looks too long in feet" {
   tab = open_tab("/")
   tab.click("Meters, liters")
