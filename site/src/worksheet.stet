@@ -20,7 +20,7 @@ pub fn problem_with(entry: Field) -> Text? {
 }
 
 pub fn enter(entry: Field, text: Str) { @saved.change(it => it.enter(entry, text)) }
-pub fn set_units(chosen: Units) { @saved.change(it => it.units = chosen) }
+pub fn set_units(chosen: Units) { @saved.change(it => it.change_units(chosen)) }
 pub fn set_outline(outline: OutlineChoice) { @saved.change(it => it.outline = outline) }
 pub fn set_has_salt(has_salt: Bool) { @saved.change(it => it.has_salt = has_salt) }
 pub fn set_style(style: Style) { @saved.change(it => it.style = style) }

@@ -53,6 +53,20 @@ pub fn Form.enter(edit self, field: Field, text: Str) {
   @entries[field] = Entry { text, units: @units }
 }
 
+pub fn Form.change_units(edit self, units: Units) {
+  // A number keeps its meaning, and any other text is read as if it had been typed just now.
+  claim every field: Field {
+    if (old @entries).get(field) is some(entry) {
+      meant = if old @typed(field) is none { units } else { entry.units }
+      @entries.get(field) == Entry { text: entry.text, units: meant }
+    }
+  }
+
+  claim identical(self, Form { ..old self, units, entries: @entries })
+
+  @units = units
+}
+
 // What a field shows, in the units that are chosen now.
 pub fn Form.text(self, field: Field) -> Text {
   entry = @entries.get(field) else return ""
