@@ -65,6 +65,9 @@ pub fn Form.change_units(edit self, units: Units) {
   claim identical(self, Form { ..old self, units, entries: @entries })
 
   @units = units
+  for field, edit entry in @entries {
+    if unit_of(field.quantity, entry.units).read(entry.text) is none { entry.units = units }
+  }
 }
 
 // What a field shows, in the units that are chosen now.
