@@ -46,6 +46,24 @@ test "two tabs that take turns keep each other's entries" {
   expect second.texts(css("#total-water dt + dd")) == ["46,566 gal"]
 }
 
+test "undoing a reset keeps what has been entered since, in this tab or another" {
+  (first, second) = (open_tab("/"), open_tab("/"))
+  first.type("Width", "15")
+  first.click("Reset")
+  first.type("Refill flow", "9")
+  wait(1s)
+  second.type("Deepest safe drain", "12")
+  second.click("L-shape")
+  wait(1s)
+  first.click("Undo")
+  wait(1s)
+  for tab in [first, second] {
+    expect [tab.value("Width"), tab.value("Refill flow"), tab.value("Deepest safe drain")]
+      == ["15", "9", "12"]
+    expect tab.is_visible("Wing length")
+  }
+}
+
 test "damaged storage gives way to the example" {
   tab = open_tab("/")
   tab.type("Width", "15")
