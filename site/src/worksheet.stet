@@ -29,5 +29,7 @@ pub action return_to_example() {
   overlap if running
 
   before = @saved.change(it => replace(edit it, Form { ..Form.example(), units: it.units }))
-  if await toasts.show_with_button("The example is back.", "Undo") { @saved.set(before) }
+  if await toasts.show_with_button("The example is back.", "Undo") {
+    @saved.change(it => it.undo_reset(before, Form.example()))
+  }
 }

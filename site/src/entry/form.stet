@@ -70,6 +70,22 @@ pub fn Form.change_units(edit self, units: Units) {
   }
 }
 
+// `reset` is the form that took the place of `before`.
+pub fn Form.undo_reset(edit self, before: Form, reset: Form) {
+  // Whatever has been entered since the reset stays, and the rest comes back.
+  claim every field, entry in old @entries {
+    is_newer = reset.entries.get(field) != entry
+    @entries.get(field) == if is_newer { entry } else { before.entries.get(field) else entry }
+  }
+
+  claim @outline == if old @outline == reset.outline { before.outline } else { old @outline }
+  claim @has_salt == if old @has_salt == reset.has_salt { before.has_salt } else { old @has_salt }
+  claim @style == if old @style == reset.style { before.style } else { old @style }
+  claim @units == old @units
+
+  self = before
+}
+
 // What a field shows, in the units that are chosen now.
 pub fn Form.text(self, field: Field) -> Text {
   entry = @entries.get(field) else return ""
