@@ -83,7 +83,14 @@ pub fn Form.undo_reset(edit self, before: Form, reset: Form) {
   claim @style == if old @style == reset.style { before.style } else { old @style }
   claim @units == old @units
 
-  self = before
+  if @outline == reset.outline { @outline = before.outline }
+  if @has_salt == reset.has_salt { @has_salt = before.has_salt }
+  if @style == reset.style { @style = before.style }
+  for field, edit entry in @entries {
+    if reset.entries.get(field) == entry and before.entries.get(field) is some(earlier) {
+      entry = earlier
+    }
+  }
 }
 
 // What a field shows, in the units that are chosen now.
