@@ -26,6 +26,13 @@ test "the copied plan doesn't leave out a target that's missed" {
   expect tab.copied()?.contains("Calcium can't reach 180 ppm by partial drains") == true
 }
 
+test "the copied plan warns of a bare floor" {
+  tab = open_tab("/")
+  tab.type("Deepest safe drain", "42")
+  tab.click("Copy plan")
+  expect tab.copied()?.contains("Lowering the water 42 in uncovers the shallow floor.") == true
+}
+
 test "the copied plan tells the limit from the drains, and the salt to add from the salt lost" {
   tab = open_tab("/")
   tab.type("Deepest safe drain", "72")
