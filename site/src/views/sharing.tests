@@ -33,6 +33,27 @@ test "the copied plan warns of a bare floor" {
   expect tab.copied()?.contains("Lowering the water 42 in uncovers the shallow floor.") == true
 }
 
+test "every warning on the page is in the copied plan" {
+  set_time_limit(120s)
+  tab = open_tab("/")
+  var seen = Set<Text>()
+  for limit in ["1", "24", "72"] {
+    for (now, tap) in [("950", "180"), ("950", "400"), ("300", "500")] {
+      tab.type("Deepest safe drain", limit)
+      tab.type("Calcium in the pool", now)
+      tab.type("Calcium in tap water", tap)
+      tab.click("Copy plan")
+      copied = tab.copied() else ""
+      warnings = tab.texts(css(".answer .alert"))
+      expect warnings.filter(warning => not copied.contains(warning)) == []
+      for warning in warnings { seen.add(warning.words().list()[1]) }
+    }
+  }
+
+  // Those pools get each kind of warning.
+  expect seen == Set.of(["would", "can't", "rises", "the"])
+}
+
 test "the copied plan tells the limit from the drains, and the salt to add from the salt lost" {
   tab = open_tab("/")
   tab.type("Deepest safe drain", "72")
