@@ -1,14 +1,10 @@
 // What the arithmetic can't decide for the caretaker.
 import ../entry/form { Estimate }
+import ./wording
 
 pub view BareFloorWarning(estimate: Estimate) {
-  deepest = estimate.plan.drops.max() else return
-  shape = estimate.plan.job.pool.shape
-
-  if deepest >= shape.shallow {
-    <p class="alert warning">
-      "Lowering the water {estimate.units.show(:drop, deepest)} uncovers the shallow floor. A vinyl liner can shift or shrink when it's bare, and plaster can crack in the sun."
-    </p>
+  if wording.bare_floor(estimate.plan, estimate.units) is some(warning) {
+    <p class="alert warning">{warning}</p>
   }
 }
 

@@ -47,5 +47,6 @@ fn plain_text(estimate: Estimate) -> Text {
     lines.push("Salt to add after the last refill: {units.weight(salt_to_add(plan, salt))}")
   }
 
+  if wording.bare_floor(plan, units) is some(warning) { lines.push(warning) }
   lines.join("\n")
 }

@@ -55,6 +55,12 @@ pub fn instruction(plan: Plan, units: Units) -> Text {
   "Lower the water {parts.join(", and ")}."
 }
 
+pub fn bare_floor(plan: Plan, units: Units) -> Text? {
+  deepest = try plan.drops.max()
+  if deepest < plan.job.pool.shape.shallow { return none }
+  "Lowering the water {units.show(:drop, deepest)} uncovers the shallow floor. A vinyl liner can shift or shrink when it's bare, and plaster can crack in the sun."
+}
+
 // This is only asked of a job that has drains.
 pub fn what_governs(job: Job) -> Text {
   [governor] = Mineral.all.filter(mineral => job.is_governed_by(mineral))
