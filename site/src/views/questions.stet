@@ -63,6 +63,11 @@ view PoolQuestions() {
         </button>
       }
     </div>
+    if worksheet.current.outline is :ell {
+      <small class="muted" id="wing-depth">
+        "The wing is taken to be as deep as the shallow end. If yours is deeper, the plan may fall short of its targets."
+      </small>
+    }
     <div class="pairs">
       <LabeledInput field={:length}/>
       <LabeledInput field={:width}/>

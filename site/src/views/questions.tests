@@ -19,6 +19,13 @@ test "each shape holds what geometry says" {
   expect tab.texts(css(".holds b")) == ["84,603 gal"]
 }
 
+test "an L's form says how deep its wing is taken to be" {
+  tab = open_tab("/")
+  expect tab.count(css("#wing-depth")) == 0
+  tab.click("L-shape")
+  expect tab.has_text(css("#wing-depth"), "as deep as the shallow end")
+}
+
 test "each reading's field is in the column that its heading names" {
   tab = open_tab("/")
   expect tab.texts(css(".readings > span")) == ["In ppm", "Pool", "Tap water", "Target"]
