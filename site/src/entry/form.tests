@@ -66,6 +66,13 @@ test "measurements have to fit together" {
   expect all_shallow.estimate() fails Problem { field: :shelf, .. }
 }
 
+test "a measurement that doesn't fit is told what it has to fit" {
+  expect complaints(example_with(:length, "44"))
+    == ["slope: The shallow end and the slope come to 45 ft, which is longer than the pool."]
+  expect complaints(example_with(:limit, "120"))
+    == ["limit: That would empty the pool. A partial drain has to be less than 96 in."]
+}
+
 test "a field that isn't needed may be blank" {
   var form = Form { ..example_with(:deep, "3.5"), has_salt: false }
   form.enter(

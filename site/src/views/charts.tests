@@ -64,4 +64,5 @@ test "a bar that's exactly on target isn't colored as over it, until hard water 
   tab.type("Calcium in tap water", "500")
   expect tab.texts(css("#chart-calcium .over small")) == ["Refill 1", "Refill 2", "Refill 3"]
   expect tab.texts(css("#chart-calcium .badge")) == ["Ends over its target"]
+  expect tab.count(css("#chart-calcium .badge.danger")) == 1
 }

@@ -33,6 +33,14 @@ test "each waterline and the limit are drawn at their own depths" {
   expect style_of(tab, ".limit", "top") == "25%"
 }
 
+test "the labels are in the chosen units" {
+  tab = open_tab("/")
+  tab.click("Meters, liters")
+  expect tab.texts(css(".waterline, .limit"))
+    == ["Drains 1–3: 60.96 cm", "Drain 4: 28 cm", "Limit: 60.96 cm"]
+  expect tab.texts(css(".floor li:last-child")) == ["2.438 m deep for 4.572 m"]
+}
+
 test "a waterline below the shallow floor starts where it meets the slope" {
   tab = open_tab("/")
   tab.type("Deepest safe drain", "72")

@@ -26,6 +26,16 @@ test "an L's form says how deep its wing is taken to be" {
   expect tab.has_text(css("#wing-depth"), "as deep as the shallow end")
 }
 
+test "each field names the unit that it's read in" {
+  tab = open_tab("/")
+  tab.click("L-shape")
+
+  // The eight measurements come first, and then the limit, the flow and the price.
+  expect tab.texts(css(".input span")).join(" ") == "ft ft ft ft ft ft ft ft in gal/min $/1,000 gal"
+  tab.click("Meters, liters")
+  expect tab.texts(css(".input span")).join(" ") == "m m m m m m m m cm L/min $/m³"
+}
+
 test "each reading's field is in the column that its heading names" {
   tab = open_tab("/")
   expect tab.texts(css(".readings > span")) == ["In ppm", "Pool", "Tap water", "Target"]
@@ -90,6 +100,14 @@ test "Reset brings back the example, and Undo brings back what was typed" {
   tab.click("Undo")
   tab.reload()
   expect tab.value("Width") == "15"
+}
+
+test "Reset keeps the units" {
+  tab = open_tab("/")
+  tab.click("Meters, liters")
+  tab.type("Width", "5")
+  tab.click("Reset")
+  expect tab.value("Width") == "9.144"
 }
 
 test "a half-filled form survives a reload, and shows in another tab" {

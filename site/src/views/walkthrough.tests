@@ -10,6 +10,12 @@ test "the slider shows each drain and each refill" {
   expect caption(tab) == ["Drain 1", "Pump out 26,930 gal, which is 36% of the pool."]
   expect style_of(tab, ".water", "top") == "25%" and style_of(tab, ".cloud", "opacity") == "1"
 
+  tab.type("Stage", "4")
+  expect caption(tab) == [
+    "Refill 2",
+    "It takes 22 h 27 min and $175.04, and leaves calcium at 496 ppm and stabilizer at 66 ppm.",
+  ]
+
   tab.type("Stage", "7")
   expect caption(tab) == ["Drain 4", "Pump out 12,343 gal, which is 16% of the pool."]
   expect style_of(tab, ".water", "top") == "11.46%"
