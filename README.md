@@ -20,13 +20,22 @@ It's written in Stet, whose pages are experimental. It has only been tried in Ch
 
 The spec doesn't settle these, so this is what the page does today.
 
-- **If one target is out of reach,** it still plans for the other, under a warning.
+- **If one target is out of reach,** it still plans for the other, under a warning. If the tap water
+  is harder than the pool, those refills take calcium further from its target.
 - **If a reading is already within a target that's at or below the tap water's level,** it needs no
   drains. Refills for the other reading's sake may raise it, so the page shows where it ends, and
   warns if that's over its target. It still gives the plan.
-- **If a reading needs more than 50 drains,** it counts as out of reach.
+- **If a reading needs more than 50 drains,** it counts as out of reach. The page doesn't say how
+  many it would take.
 - **A limit that would empty the pool** is refused, since that isn't a partial drain.
-- **Salt never governs.** It's added once, after the last refill, to reach its own target.
+- **Salt never governs.** It's added once, after the last refill, to reach its own target. If it
+  ends over that target, the page says so and plans no more drains. With no drains, salt isn't shown.
+- **An L's wing is as deep as the shallow end,** as the form says. Its depth isn't asked for, so the
+  plan falls short for a pool whose wing is a diving well. Its length may exceed the pool's.
+- **A converted entry is shown to three decimals, and keeps its exact value.** So 3.5 ft shows as
+  1.066 m, and a deep end that's typed as 1.066 is refused as shallower than that.
+- **A comma in "1,250" separates thousands,** in meters too. In "1,25" and "0,250" it's a decimal
+  point. A number with more than six decimals is refused.
 
 ## The rules, and what's proved
 
@@ -37,6 +46,9 @@ at the number that's read from each field, and stop at the numbers that are hand
   chosen style of drains. A form gets a plan unless a field that's needed has no number in its range,
   the floor doesn't fit the pool, or the limit leaves no water. Then, and only then, it gets a reason
   (entry/form.stet).
+- **Changing units keeps what each number means,** and text that couldn't be read is read in the new
+  units. **Undoing a reset** keeps each entry and choice that differs from the example's by then, and
+  brings back the rest (entry/form.stet).
 - **A plan is a whole number of drains, and none is deeper than the limit** or empties the pool.
 - **The waterlines are the plan's drains.** They name each drain once, in order, at its own depth.
   There are at most two, and a second is the higher.
@@ -45,17 +57,20 @@ at the number that's read from each field, and stop at the numbers that are hand
   left at the deep end's floor. How much a curved pool holds is only tested, so for those pools the
   other rules are proved of the volumes that the page works out.
 - **Each refill's level is the exact mix of old and new water,** rounded up by less than a millionth
-  of a ppm. The rules below go by those levels. Rounding one up to a whole ppm for the screen never
-  moves it across its target (views/wording.stet).
+  of a ppm. The rules below go by those levels, so where exact sums would land just on a target, the
+  last drain may go one mark deeper. Rounding a level up to a whole ppm for the screen never moves it
+  across its target (views/wording.stet).
 - **A target at or below the tap water's level is never reported as reached.** A reading above such
-  a target stays above it after any number of partial drains.
+  a target stays above it after any number of partial drains. That's the verdict on calcium and on
+  stabilizer. What's said of salt is only tested.
 - **A plan brings each reading that's over its target down to it,** if that target is above the tap
   water's level and 50 drains to the limit would get there. No fewer drains within the limit would
   do that, whatever their depths.
 - **A drain that stops short of the limit stops at a mark of the tape,** and any higher mark would
   miss a target. Either all the drains are alike, or all but the last go to the limit, as chosen.
-- **If there are drains, the reading that needs the most of them governs.** When both need as many,
-  one governs just if any share of fresh water that's enough for it is enough for both.
+- **If there are drains, the reading that needs the most of them governs,** leaving aside one that's
+  out of reach. When both need as many, one governs just if any share of fresh water that's enough
+  for it is enough for both.
 - **Calcium or stabilizer is listed for a warning just if it ends over its target,** and "No drain is
   needed" is the headline just if both are within their targets today (views/wording.stet).
 - **A miss is given the right reason.** A reading needs purer water just if it's over a target that's
@@ -75,9 +90,13 @@ at the number that's read from each field, and stop at the numbers that are hand
 - Turning a field's text into a number, the limit included. That covers each field's unit and range,
   which fields are needed, and that the tape has a mark at each half inch or centimeter.
 - Turning numbers into text, which covers converting units and counting bags. A depth is written
-  rounded down to a thousandth of an inch or a centimeter, and a level in full.
+  to a thousandth of an inch or a centimeter, and never reads back as deeper. A number that's typed
+  with up to three decimals is written as itself, a level in full, and a weight to within half a
+  percent or 5 grams.
 - All that the page shows, such as the advice for each reason. Its tests read back the sentences, the
   totals, the table, the drawings and the copied plan, and check that each label leads to its field.
+  They also check that the copy has the page's warnings, and that following the advice on salt leads
+  to the level that it names.
 - Saving.
 
 ## What's checked as it runs
@@ -89,10 +108,10 @@ and panic if they're out of range. The tests try them on the largest pools.
 ## What it takes for granted
 
 The floor has a level shallow end, one even slope and a level deep end, any of which may have no
-length. Walls are vertical, and steps and benches are ignored. An L's wing is as deep as the shallow
-end. The water mixes fully after each refill, and there's no rain or evaporation. Each figure is
-rounded by itself, so the table's rows may differ slightly from the totals. A pool may be up to 500
-ft long or wide, and 50 ft deep. The page can't tell what depth of drain is safe.
+length. Walls are vertical, and steps and benches are ignored. The water mixes fully after each
+refill, and there's no rain or evaporation. Each figure is rounded by itself, so the table's rows may
+differ slightly from the totals. A pool may be up to 500 ft long or wide, and 50 ft deep. The page
+can't tell what depth of drain is safe.
 
 ## The code
 
