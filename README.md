@@ -16,28 +16,27 @@ It's written in Stet, whose pages are experimental. It has only been tried in Ch
     stet prove
     stet release        # writes the site to site/dist
 
-## Open questions
+## Rules and limits
 
-The spec doesn't settle these, so this is what the page does today.
+The owner has settled these. The sections after this one say what's proved and what's tested.
 
-- **If one target is out of reach,** it still plans for the other, under a warning. If the tap water
-  is harder than the pool, those refills take calcium further from its target.
+- **If one target is out of reach,** the page still plans for the other, under a warning. If the tap
+  water is harder than the pool, those refills take calcium further from its target.
 - **If a reading is already within a target that's at or below the tap water's level,** it needs no
   drains. Refills for the other reading's sake may raise it, so the page shows where it ends, and
   warns if that's over its target. It still gives the plan.
-- **If a reading needs more than 50 drains,** it counts as out of reach. The page doesn't say how
-  many it would take.
-- **A limit that would empty the pool** is refused, since that isn't a partial drain.
+- **A reading that needs more than 50 drains is out of reach.** The page doesn't say how many it
+  would take.
+- **A limit that would empty the pool is refused,** and never cut back.
 - **Salt never governs.** It's added once, after the last refill, to reach its own target. If it
   ends over that target, the page says so and plans no more drains. With no drains, salt isn't shown.
-- **An L's wing is as deep as the shallow end,** as the form says. Its depth isn't asked for, so the
-  plan falls short for a pool whose wing is a diving well. Its length may exceed the pool's.
+- **An L's wing is as deep as the shallow end,** as the form says. Its length may exceed the pool's.
 - **A converted entry is shown to three decimals, and keeps its exact value.** So 3.5 ft shows as
   1.066 m, and a deep end that's typed as 1.066 is refused as shallower than that.
 - **A comma in "1,250" separates thousands,** in meters too. In "1,25" and "0,250" it's a decimal
   point. A number with more than six decimals is refused.
 
-## The rules, and what's proved
+## What's proved
 
 These are proved for every input, in site/src/rules unless another file is named. The proofs start
 at the number that's read from each field, and stop at the numbers that are handed to the screen.
