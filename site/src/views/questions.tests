@@ -102,6 +102,17 @@ test "Reset brings back the example, and Undo brings back what was typed" {
   expect tab.value("Width") == "15"
 }
 
+test "a shape alone can be reset, and brought back" {
+  tab = open_tab("/")
+  tab.click("Oval or circle")
+  expect not tab.is_disabled("Reset")
+  expect tab.texts(css(".topline p")) == ["The plan for your 58,362 gal"]
+  tab.click("Reset")
+  expect tab.attribute("Rectangle", "aria-pressed") == "true" and tab.is_disabled("Reset")
+  tab.click("Undo")
+  expect tab.attribute("Oval or circle", "aria-pressed") == "true"
+}
+
 test "Reset keeps the units" {
   tab = open_tab("/")
   tab.click("Meters, liters")
