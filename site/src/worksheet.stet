@@ -10,7 +10,7 @@ import ./rules/shape { Shape }
 live saved = storage.slot("pool-worksheet", Form.example())
 
 pub live current = @saved.value
-pub live is_example = @current.entries == Form.example().entries
+pub live is_example = @current.is_example()
 pub live problems = @current.problems()
 pub live pool_shape: Shape? = @current.shape() catch _ { none }
 pub live estimate: Estimate? = @current.estimate() catch _ { none }

@@ -42,6 +42,20 @@ pub fn Form.example() -> Form {
   Form { units: :us, outline: :rectangle, has_salt: true, style: :least_water, entries }
 }
 
+// Whether nothing but the units differs from the example.
+pub fn Form.is_example(self) -> Bool {
+  // A pool of the caretaker's own is never passed off as the example, whichever part of it differs.
+  spec example = Form { ..Form.example(), units: @units }
+  claim if result { Form { ..self, entries: example.entries } == example }
+  claim if result {
+    every field: Field { @typed(field) == example.typed(field) }
+  }
+
+  claim if identical(self, example) { result }
+
+  @entries == Form.example().entries
+}
+
 pub fn Form.enter(edit self, field: Field, text: Str) {
   claim @text(field) == text and @typed(field) == unit_of(field.quantity, @units).read(text)
   claim every other: Field {

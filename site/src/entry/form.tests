@@ -92,6 +92,29 @@ test "changing units converts what's shown, and not what's meant" {
   expect metric.job() == Form.example().job()
 }
 
+test "any choice but the units makes a form differ from the example" (
+  units: Units,
+  outline: OutlineChoice,
+  has_salt: Bool,
+  style: Style,
+) {
+  var form = Form { ..Form.example(), outline, has_salt, style }
+  form.change_units(units)
+  expect form.is_example() == (outline is :rectangle and has_salt and style is :least_water)
+}
+
+test "an entry differs from the example until it's put back, in whichever units" {
+  (field, units) = (each(Field.all), each(Units.all))
+  var form = Form.example()
+  form.change_units(units)
+  form.enter(field, each("1", "abc"))
+  expect not form.is_example()
+
+  // The same figures are another amount in another unit.
+  form.enter(field, field.example)
+  expect form.is_example() == (units is :us or field.quantity is :level)
+}
+
 table Typed | text: Str {
   blank     | ""
   zero      | "0"
