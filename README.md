@@ -31,6 +31,8 @@ The owner has settled these. The sections after this one say what's proved and w
 - **Salt never governs.** It's added once, after the last refill, to reach its own target. If it
   ends over that target, the page says so and plans no more drains. With no drains, salt isn't shown.
 - **An L's wing is as deep as the shallow end,** as the form says. Its length may exceed the pool's.
+- **Reset is enabled whenever anything but the units differs from the example,** be it an entry, the
+  shape, the style of drains or the salt switch. Otherwise the page says "This pool is an example".
 - **A converted entry is shown to three decimals, and keeps its exact value.** So 3.5 ft shows as
   1.066 m, and a deep end that's typed as 1.066 is refused as shallower than that.
 - **A comma in "1,250" separates thousands,** in meters too. In "1,25" and "0,250" it's a decimal
@@ -48,6 +50,8 @@ at the number that's read from each field, and stop at the numbers that are hand
 - **Changing units keeps what each number means,** and text that couldn't be read is read in the new
   units. **Undoing a reset** keeps each entry and choice that differs from the example's by then, and
   brings back the rest (entry/form.stet).
+- **A form only counts as the example if it has all of the example's numbers and choices,** and the
+  example still counts in other units (entry/form.stet).
 - **A plan is a whole number of drains, and none is deeper than the limit** or empties the pool.
 - **The waterlines are the plan's drains.** They name each drain once, in order, at its own depth.
   There are at most two, and a second is the higher.

@@ -53,7 +53,12 @@ pub fn Form.is_example(self) -> Bool {
 
   claim if identical(self, example) { result }
 
-  @entries == Form.example().entries
+  // An entry that was typed in other units is compared by what it shows and means in these.
+  original = Form.example()
+  converted = Form { ..self, units: original.units }
+  Form { ..converted, entries: original.entries } == original and Field.all.all(field => {
+    converted.text(field) == original.text(field) and @typed(field) == original.typed(field)
+  })
 }
 
 pub fn Form.enter(edit self, field: Field, text: Str) {
@@ -119,7 +124,7 @@ pub fn Form.text(self, field: Field) -> Text {
 }
 
 // The number in a field, going by the units that it was typed in.
-pub spec fn Form.typed(self, field: Field) -> i128? {
+pub fn Form.typed(self, field: Field) -> i128? {
   entry = try @entries.get(field)
   unit_of(field.quantity, entry.units).read(entry.text)
 }

@@ -113,6 +113,14 @@ test "a shape alone can be reset, and brought back" {
   expect tab.attribute("Oval or circle", "aria-pressed") == "true"
 }
 
+test "Reset is enabled, and the pool isn't called an example, after any choice but the units" {
+  tab = open_tab("/")
+  choice = each("Meters, liters", "L-shape", "Equal drains", "It's a saltwater pool")
+  tab.click(choice)
+  expect tab.is_disabled("Reset") == (choice == "Meters, liters")
+  expect tab.is_visible("This pool is an example") == tab.is_disabled("Reset")
+}
+
 test "Reset keeps the units" {
   tab = open_tab("/")
   tab.click("Meters, liters")
