@@ -1,4 +1,4 @@
-import test_tabs { css, open_tab }
+import test_tabs { BrowserTab, css, open_tab }
 
 with test_tabs
 
@@ -148,6 +148,35 @@ test "a pool that's on target needs no drain" {
   tab.type("Calcium in the pool", "350")
   tab.type("Stabilizer in the pool", "0")
   expect tab.texts(css(".summary > *")) == ["No drain is needed"]
+}
+
+fn retested_with_salt(level: Str) -> BrowserTab {
+  tab = open_tab("/")
+  tab.type("Calcium in the pool", "300")
+  tab.type("Stabilizer in the pool", "40")
+  tab.type("Salt in the pool", level)
+  tab
+}
+
+fn expect_no_drain_and(tab: BrowserTab, advice: Str) {
+  expect tab.texts(css(".summary > *")) == ["No drain is needed", "{advice}"]
+  tab.click("Copy plan")
+  expect tab.copied()?.ends_with("\n{advice}") == true
+}
+
+// 2,200 ppm of 283,522 liters is 623.7 kg.
+test "a pool that needs no drain is told what salt to add now" {
+  tab = retested_with_salt("1,000")
+  expect_no_drain_and(tab, "Add 1,375 lb of salt now (35 bags of 40 lb), to bring it to 3,200 ppm.")
+  tab.click("Meters, liters")
+  expect_no_drain_and(tab, "Add 624 kg of salt now (25 bags of 25 kg), to bring it to 3,200 ppm.")
+}
+
+test "a pool that needs no drain is told if its salt is over its target" {
+  expect_no_drain_and(
+    retested_with_salt("6,000"),
+    "Salt is at 6,000 ppm, over its target of 3,200, so add none. This page plans no drains for salt.",
+  )
 }
 
 test "salt is only asked for when it's needed" {
