@@ -1,4 +1,8 @@
 import test_tabs { css, open_tab }
+import ../entry/field { Field }
+import ../entry/form { Form, OutlineChoice }
+import ../entry/units { Units }
+import ../rules/measures { liter, ppm }
 
 with test_tabs
 
@@ -76,6 +80,48 @@ test "a copied plan with no drains has no instruction or totals" {
     Calcium is at 950 ppm, which is within its target of 950.
     Stabilizer is at 160 ppm, which is within its target of 200.
     """
+}
+
+type SaltPpm = Int where 0 <= it <= 6000
+
+// The milligrams that a line tells the caretaker to add.
+fn salt_named(line: Str) -> F64 {
+  words = line.words().list()
+  at = words.find_where(word => word is "lb" | "kg") else return 0.0
+  weight = words[at - 1].replace(",", "").to_float() else panic("that isn't a number")
+  weight * if words[at] == "lb" { 453_592.37 } else { 1_000_000.0 }
+}
+
+test "the salt that's named brings the pool to its target, with or without drains" (
+  now: SaltPpm,
+  tap: SaltPpm,
+  target: SaltPpm,
+  units: Units,
+  outline: OutlineChoice,
+  needs_drains: Bool,
+) {
+  var form = Form { ..Form.example(), units, outline }
+  for (field, level) in [
+    (Field.calcium_now, if needs_drains { 950 } else { 300 }),
+    (Field.stabilizer_now, 40),
+    (Field.salt_now, now),
+    (Field.salt_tap, tap),
+    (Field.salt_target, target),
+  ] {
+    form.enter(field, "{level}")
+  }
+
+  estimate = form.estimate()
+  salt = estimate.salt else panic("the example is a saltwater pool")
+  copied = plain_text(estimate)
+  advice = copied.lines().filter(line => line.lower_ascii().contains("salt"))
+  expect advice.size == 1
+
+  // A weight is written to within half a percent or 5 grams, and none goes in water that has
+  // enough.
+  liters = F64(estimate.plan.job.pool.volume()) / F64(liter)
+  missing = F64(max(salt.target - estimate.plan.final_level(salt), 0)) / F64(ppm) * liters
+  expect (salt_named(advice[0]) - missing).abs() <= max(0.005 * missing, 5000.0)
 }
 
 test "a printout has the plan, and no controls" {
