@@ -29,7 +29,10 @@ The owner has settled these. The sections after this one say what's proved and w
   would take.
 - **A limit that would empty the pool is refused,** and never cut back.
 - **Salt never governs.** It's added once, after the last refill, to reach its own target. If it
-  ends over that target, the page says so and plans no more drains. With no drains, salt isn't shown.
+  ends over that target, the page says so and plans no more drains.
+- **Under "No drain is needed",** a saltwater pool's page and copied plan give the weight and the bags
+  of salt to add now. They say to add none if it's at its target, too near for a weight to show, or
+  over it. Under "Partial drains won't do it" they give no salt, since that water has to be replaced.
 - **An L's wing is as deep as the shallow end,** as the form says. Its length may exceed the pool's.
 - **Reset is enabled whenever anything but the units differs from the example,** be it an entry, the
   shape, the style of drains or the salt switch. Otherwise the page says "This pool is an example".
@@ -83,8 +86,10 @@ at the number that's read from each field, and stop at the numbers that are hand
   target does so after every refill.
 - **The fresh water is what it takes to fill the pool from each waterline.** Its time is rounded up
   to a minute, and its cost to the nearest cent.
-- **The salt to add is the fewest milligrams that bring the refilled pool to its target,** and the
-  salt that's lost is the fewest that bring it back to today's level.
+- **The salt to add is the fewest milligrams that bring the pool to its target,** after the last
+  refill or with no drains. The salt that's lost is the fewest that bring it back to today's level.
+- **There's advice on salt for today just if a saltwater pool needs no drain** (views/wording.stet).
+  Its words are only tested.
 
 ## What's only tested
 
@@ -99,7 +104,7 @@ at the number that's read from each field, and stop at the numbers that are hand
 - All that the page shows, such as the advice for each reason. Its tests read back the sentences, the
   totals, the table, the drawings and the copied plan, and check that each label leads to its field.
   They also check that the copy has the page's warnings, and that following the advice on salt leads
-  to the level that it names.
+  to the level that it names, with or without drains.
 - Saving.
 
 ## What's checked as it runs

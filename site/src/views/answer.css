@@ -3,7 +3,7 @@
 header { display: flex; flex-wrap: wrap; gap: .75rem 1.5rem; align-items: end; justify-content: space-between }
 .summary { display: grid; gap: .25rem }
 .summary h2 { font: 700 clamp(1.8rem, 4vw, 2.6rem) / 1.15 var(--font-heading) }
-.instruction { font-size: 1.15rem; text-wrap: balance }
+.instruction, #salt-advice { font-size: 1.15rem; text-wrap: balance }
 .unfinished { justify-items: center; align-content: center; min-height: min(32rem, 70dvh) }
 .unfinished h2 { font: 700 1.6rem var(--font-heading) }
 .stranded { width: 4.5rem; rotate: -8deg }

@@ -72,6 +72,7 @@ view Summary(estimate: Estimate) {
         <p class="instruction">{wording.instruction(estimate.plan, estimate.units)}</p>
         <p class="muted">{wording.what_governs(estimate.plan.job)}</p>
       }
+      if wording.salt_today(estimate) is some(advice) { <p id="salt-advice">{advice}</p> }
     </div>
     if estimate.plan.drops.size > 1 { <StyleChoice/> }
   </header>

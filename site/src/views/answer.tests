@@ -147,7 +147,8 @@ test "a pool that's on target needs no drain" {
   tab = open_tab("/")
   tab.type("Calcium in the pool", "350")
   tab.type("Stabilizer in the pool", "0")
-  expect tab.texts(css(".summary > *")) == ["No drain is needed"]
+  expect tab.texts(css(".summary > *"))
+    == ["No drain is needed", "Salt is at its target of 3,200 ppm, so add none."]
 }
 
 fn retested_with_salt(level: Str) -> BrowserTab {
@@ -177,6 +178,35 @@ test "a pool that needs no drain is told if its salt is over its target" {
     retested_with_salt("6,000"),
     "Salt is at 6,000 ppm, over its target of 3,200, so add none. This page plans no drains for salt.",
   )
+}
+
+// A hundredth of a ppm is 2.8 grams, which is 0.006 lb. A thousandth is too little to weigh.
+test "salt that's at its target, or too near it to weigh, needs none" {
+  tab = retested_with_salt("3,200")
+  expect_no_drain_and(tab, "Salt is at its target of 3,200 ppm, so add none.")
+  tab.type("Salt in the pool", "3,199.999")
+  expect_no_drain_and(
+    tab,
+    "Salt is at 3,199.999 ppm, which is near enough to its target of 3,200, so add none.",
+  )
+  tab.type("Salt in the pool", "3,199.99")
+  expect_no_drain_and(tab, "Add 0.01 lb of salt now (1 bag of 40 lb), to bring it to 3,200 ppm.")
+}
+
+test "nothing is said of salt for a freshwater pool, or for water that drains can't mend" {
+  tab = retested_with_salt(each("1,000", "6,000"))
+  headline = each("No drain is needed", "Partial drains won't do it")
+  if headline == "No drain is needed" {
+    tab.click("It's a saltwater pool")
+  } else {
+    tab.type("Calcium in the pool", "950")
+    tab.type("Calcium target", "150")
+  }
+
+  tab.click("Copy plan")
+  expect tab.texts(css(".summary > *")) == [headline]
+  expect not tab.texts(css(".answer"))[0].lower_ascii().contains("salt")
+  expect tab.copied()?.lower_ascii().contains("salt") == false
 }
 
 test "salt is only asked for when it's needed" {

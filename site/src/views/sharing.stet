@@ -35,6 +35,7 @@ fn plain_text(estimate: Estimate) -> Text {
     "The pool holds {units.volume(plan.job.pool.volume())}, and may be lowered {units.show(:drop, plan.job.limit)} at most.",
   ]
   for mineral in Mineral.all { lines.push(wording.outlook(plan, mineral)) }
+  if wording.salt_today(estimate) is some(advice) { lines.push(advice) }
   if plan.drops.is_empty() { return lines.join("\n") }
 
   water = total_water(plan)

@@ -79,6 +79,7 @@ test "a copied plan with no drains has no instruction or totals" {
     The pool holds 74,899 gal, and may be lowered 24 in at most.
     Calcium is at 950 ppm, which is within its target of 950.
     Stabilizer is at 160 ppm, which is within its target of 200.
+    Salt is at its target of 3,200 ppm, so add none.
     """
 }
 

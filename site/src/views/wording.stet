@@ -1,9 +1,11 @@
 // The sentences that describe a plan.
+import ../entry/form { Estimate }
 import ../entry/units { Units, unit_of }
 import ../rules/dilution { Reading, after_each }
 import ../rules/job { Job, Mineral, max_drains }
 import ../rules/measures { Level, ppm }
 import ../rules/plan { Plan, Waterline }
+import ../rules/supplies { salt_to_add }
 
 const all_is_well = "No drain is needed"
 
@@ -53,6 +55,29 @@ pub fn instruction(plan: Plan, units: Units) -> Text {
   parts =
     lines.map(line => "{units.show(:drop, line.drop)} for {drain_numbers(line).lower_ascii()}")
   "Lower the water {parts.join(", and ")}."
+}
+
+// What to do about salt in a pool that needs no drain.
+pub fn salt_today(estimate: Estimate) -> Text? {
+  // Salt isn't put in water that has yet to be replaced.
+  claim (result is some(_))
+    == (estimate.salt is some(_) and headline(estimate.plan) == all_is_well)
+
+  (plan, units) = (estimate.plan, estimate.units)
+  salt = try estimate.salt
+  if not plan.drops.is_empty() or not missed_targets(plan).is_empty() { return none }
+
+  (now, target) = (exact(salt.now), exact(salt.target))
+  needed = salt_to_add(plan, salt)
+  if units.rounded_weight(needed) > 0 {
+    "Add {units.weight(needed)} of salt now ({units.bags(needed)}), to bring it to {target} ppm."
+  } else if salt.now > salt.target {
+    "Salt is at {now} ppm, over its target of {target}, so add none. This page plans no drains for salt."
+  } else if salt.now < salt.target {
+    "Salt is at {now} ppm, which is near enough to its target of {target}, so add none."
+  } else {
+    "Salt is at its target of {target} ppm, so add none."
+  }
 }
 
 pub fn bare_floor(plan: Plan, units: Units) -> Text? {
