@@ -86,6 +86,17 @@ test "every field reaches the plan, with a different number in each" {
   expect tab.texts(css(".totals dt + dd")) == ["444,543 L", "123 h 30 min", "$1,044.68", "966 kg"]
 }
 
+// The wing's 300 square feet hold 2,400 cubic feet, and each inch of the whole surface is 175.
+test "an L with a diving well in its wing gets a plan for all of its water" {
+  tab = open_tab("/")
+  tab.click("L-shape")
+  tab.type("Wing depth", "8")
+  expect tab.texts(css(".holds b")) == ["92,852 gal"]
+  expect tab.texts(css(".instruction"))
+    == ["Lower the water 24 in for drains 1–3, and 17 in for drain 4."]
+  expect tab.texts(css(".totals dt + dd")) == ["116,509 gal", "97 h 6 min", "$757.31", "1,813 lb"]
+}
+
 test "the page says why a reading governs" {
   tab = open_tab("/")
   tab.type("Stabilizer target", "30")
