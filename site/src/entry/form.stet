@@ -4,7 +4,7 @@ import ../rules/dilution { Reading }
 import ../rules/job { Job }
 import ../rules/plan { Plan, Style }
 import ../rules/pool { Pool }
-import ../rules/shape { Outline, Shape }
+import ../rules/shape { Outline, Shape, Wing }
 import ../rules/supplies { Tap }
 import ./field { Field }
 import ./units { Units, unit_of }
@@ -181,8 +181,8 @@ pub spec fn Form.floor_fits(self) -> Bool fails Problem {
 pub spec fn Form.describes(self, shape: Shape) -> Bool {
   has_outline = match shape.outline {
     :rectangle => @outline is :rectangle
-    :ell(length, width) =>
-      @outline is :ell and @typed(:wing_length) == length and @typed(:wing_width) == width
+    :ell(wing) =>
+      @outline is :ell and @typed(:wing_length) == wing.length and @typed(:wing_width) == wing.width
     :rounded => @outline is :rounded
     :oval => @outline is :oval
   }
@@ -221,7 +221,7 @@ pub fn Form.shape(self) -> Shape fails Problem {
 fn Form.measured_outline(self) -> Outline fails Problem {
   match @outline {
     :rectangle => :rectangle
-    :ell => :ell(@amount(:wing_length), @amount(:wing_width))
+    :ell => :ell(Wing { length: @amount(:wing_length), width: @amount(:wing_width), depth: @amount(:shallow) })
     :rounded => :rounded
     :oval => :oval
   }

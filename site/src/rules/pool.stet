@@ -81,7 +81,7 @@ pub proof fn straight_pool_over_its_floor(pool: Pool, drop: Depth) {
   spec (shallow, deep) = (shape.shallow - drop, shape.deep - drop)
   spec level_wall = shape.shelf * shallow + (shape.length - shape.shelf - shape.slope) * deep
   spec both_walls = 2 * level_wall + shape.slope * (shallow + deep)
-  spec wing = shape.wing_area() * shallow
+  spec wing = shape.water_in_wing(drop)
   claim 0 <= 2 * (pool.water_left(drop) - wing) - shape.width * both_walls <= 1
 
   parts = pool.slices
@@ -89,10 +89,9 @@ pub proof fn straight_pool_over_its_floor(pool: Pool, drop: Depth) {
   prove parts[0].water_left(drop) == shape.shelf * shape.width * shallow
   prove 0 <= 2 * parts[1].water_left(drop) - shape.slope * shape.width * (shallow + deep) <= 1
   prove parts[2].water_left(drop) == (shape.length - shape.shelf - shape.slope) * shape.width * deep
-  prove wing == if parts.size == 4 { parts[3].water_left(drop) } else { 0 }
 }
 
-// Below that, the shallow end and any wing are dry. What's left is over the deep end, and in a
+// Below that, the shallow end is dry. What's left is in any wing, over the deep end, and in a
 // wedge over the share `depth / fall` of the slope. It's rounded up by less than a unit.
 pub proof fn straight_pool_on_its_slope(pool: Pool, drop: Depth) {
   require pool.shape.is_straight() and pool.shape.shallow < drop < pool.shape.deep
@@ -101,7 +100,8 @@ pub proof fn straight_pool_on_its_slope(pool: Pool, drop: Depth) {
   spec (depth, fall) = (shape.deep - drop, shape.deep - shape.shallow)
   spec deep_end = (shape.length - shape.shelf - shape.slope) * shape.width * depth
   spec wedge = shape.slope * shape.width * depth * depth
-  claim wedge <= 2 * fall * (pool.water_left(drop) - deep_end) < wedge + 2 * fall
+  spec wing = shape.water_in_wing(drop)
+  claim wedge <= 2 * fall * (pool.water_left(drop) - wing - deep_end) < wedge + 2 * fall
 
   parts = pool.slices
   straight_pool_adds_up(pool, drop)
@@ -114,12 +114,14 @@ proof fn straight_pool_adds_up(pool: Pool, drop: Depth) {
   require pool.shape.is_straight()
 
   spec parts = pool.slices
-  spec wing = if parts.size == 4 { parts[3].water_left(drop) } else { 0 }
+  spec wing = pool.shape.water_in_wing(drop)
   claim pool.water_left(drop)
     == parts[0].water_left(drop) + parts[1].water_left(drop) + parts[2].water_left(drop) + wing
+
+  prove wing == if parts.size == 4 { parts[3].water_left(drop) } else { 0 }
 }
 
-pub proof fn nothing_is_below_the_floor(pool: Pool, drop: Depth) {
+pub proof fn only_a_wing_is_below_the_deep_end(pool: Pool, drop: Depth) {
   require drop >= pool.shape.deep
-  claim pool.water_left(drop) == 0
+  claim pool.water_left(drop) == pool.shape.water_in_wing(drop)
 }

@@ -1,6 +1,6 @@
 import ./measures { foot, inch, max_depth, max_length }
 import ./samples { cubic_feet, diving_pool, level_pool }
-import ./shape { Outline }
+import ./shape { Outline, Wing }
 
 test "a drain takes less per foot once the floor shows" {
   pool = Pool(diving_pool)
@@ -12,14 +12,26 @@ test "a drain takes less per foot once the floor shows" {
   expect pool.water_left(9 * foot) == 0
 }
 
-test "the wing of an L is as deep as the shallow end" {
-  pool = Pool(Shape { ..diving_pool, outline: :ell(10 * foot, 15 * foot) })
+fn with_wing(depth: Depth) -> Pool {
+  Pool(Shape { ..diving_pool, outline: :ell(Wing { length: 10 * foot, width: 15 * foot, depth }) })
+}
+
+test "a wing that's as deep as the shallow end runs dry with it" {
+  pool = with_wing(3 * foot)
   expect pool.volume() == cubic_feet(4920 + 450)
 
   // The surface is 800 + 150 square feet, until the wing runs dry with the shallow end.
   expect pool.water_drained(2 * foot) == cubic_feet(2 * 950)
   expect pool.water_left(3 * foot) == cubic_feet(2520)
   expect pool.water_left(6 * foot) == cubic_feet(990)
+}
+
+test "any other wing holds water down to its own floor" {
+  expect with_wing(0).volume() == cubic_feet(4920)
+  expect with_wing(foot).water_drained(2 * foot) == cubic_feet(2 * 800 + 150)
+  expect with_wing(12 * foot).volume() == cubic_feet(4920 + 1800)
+  expect with_wing(12 * foot).water_left(6 * foot) == cubic_feet(990 + 900)
+  expect with_wing(12 * foot).water_left(10 * foot) == cubic_feet(300)
 }
 
 test "a round pool is a cylinder" {
@@ -78,7 +90,7 @@ type Walls = straight | ell | rounded | oval
 
 test "the slices agree with sounding the pool at many points" (
   width: Feet,
-  wing: (Feet, Feet),
+  wing: (Feet, Feet, Inches),
   shelf: FeetOrNone,
   slope: FeetOrNone,
   deep_end: FeetOrNone,
@@ -90,7 +102,7 @@ test "the slices agree with sounding the pool at many points" (
     shape = Shape {
       outline: match walls {
         :straight => :rectangle
-        :ell => :ell(wing.0 * foot, wing.1 * foot)
+        :ell => :ell(Wing { length: wing.0 * foot, width: wing.1 * foot, depth: wing.2 * inch })
         :rounded => :rounded
         :oval => :oval
       },
@@ -120,10 +132,19 @@ fn sounded_volume(shape: Shape, drop: F64) -> F64 {
     + sounded_wing(shape, drop)
 }
 
-// A wing is sounded as a pool of its own, which is all shallow end.
+// A wing is sounded as a pool of its own, with a level floor.
 fn sounded_wing(shape: Shape, drop: F64) -> F64 {
-  :ell(length, width) = shape.outline else return 0.0
-  wing = Shape { ..shape, outline: :rectangle, length, width, shelf: length, slope: 0 }
+  :ell(Wing { length, width, depth }) = shape.outline else return 0.0
+  wing = Shape {
+    outline: :rectangle,
+    length,
+    width,
+    shallow: depth,
+    deep: depth,
+    shelf: length,
+    slope: 0,
+  }
+
   sounded_between(wing, drop, 0.0, F64(length))
 }
 

@@ -5,9 +5,11 @@ import ./slice { Slice }
 // Where the side walls curve, the slope is cut into this many slices.
 const curved_slices = 100
 
-// The pool as it's seen from above. An L is a rectangle with a wing that's as deep as its shallow
-// end.
-pub type Outline = rectangle | ell(wing_length: Length, wing_width: Length) | rounded | oval
+// The pool as it's seen from above. An L is a rectangle with a wing.
+pub type Outline = rectangle | ell(Wing) | rounded | oval
+
+// A wing's floor is level, and may be above or below any part of the main floor.
+pub data Wing { length: Length, width: Length, depth: Depth }
 
 // From the shallow wall, the floor is level for the length of `shelf`, falls evenly for the length
 // of `slope`, and is level again from there to the deep wall.
@@ -21,17 +23,17 @@ pub data Shape {
   slope: Length,
 } where shallow <= deep and shelf + slope <= length
 
-pub spec fn Shape.is_straight(self) -> Bool { @outline is :rectangle | :ell(_, _) }
+pub spec fn Shape.is_straight(self) -> Bool { @outline is :rectangle | :ell(_) }
 
-pub spec fn Shape.wing_area(self) -> Int {
-  if @outline is :ell(wing_length, wing_width) { wing_length * wing_width } else { 0 }
+// A wing holds a box of water, from its floor up to the waterline.
+pub spec fn Shape.water_in_wing(self, drop: Depth) -> Int {
+  if @outline is :ell(wing) { wing.length * wing.width * max(wing.depth - drop, 0) } else { 0 }
 }
 
 pub fn Shape.slices(self) -> List<Slice> {
   match @outline {
     :rectangle => @straight_slices()
-    :ell(wing_length, wing_width) =>
-      @straight_slices() + [level(wing_length * wing_width, @shallow)]
+    :ell(wing) => @straight_slices() + [level(wing.length * wing.width, @shallow)]
     :rounded | :oval => @curved_slices()
   }
 }
@@ -66,7 +68,7 @@ fn part_of(whole: Int, slices: Int) -> Int { whole * slices / curved_slices }
 // How far each end's curve reaches along the pool. A curved end is half of an ellipse.
 fn Shape.curve_length(self) -> Length {
   match @outline {
-    :rectangle | :ell(_, _) => 0
+    :rectangle | :ell(_) => 0
     :rounded => min(@width, @length) / 2
     :oval => @length / 2
   }
