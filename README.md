@@ -33,7 +33,12 @@ The owner has settled these. The sections after this one say what's proved and w
 - **Under "No drain is needed",** a saltwater pool's page and copied plan give the weight and the bags
   of salt to add now. They say to add none if it's at its target, too near for a weight to show, or
   over it. Under "Partial drains won't do it" they give no salt, since that water has to be replaced.
-- **An L's wing is as deep as the shallow end,** as the form says. Its length may exceed the pool's.
+- **An L's wing has its own depth,** from 0 to 50 ft, and a blank means as deep as the shallow end.
+  It may be shallower than the shallow end or deeper than the deep end, and longer than the pool.
+  "Deep depth" is the main part's, and the limit has to leave water there. Other shapes ignore the
+  wing's fields, whatever they hold.
+- **The wing's floor is level, and the water falls to one level everywhere.** So the page doesn't
+  allow for a wing that slopes, or for a deep wing that keeps its water behind a shallower floor.
 - **Reset is enabled whenever anything but the units differs from the example,** be it an entry, the
   shape, the style of drains or the salt switch. Otherwise the page says "This pool is an example".
 - **A converted entry is shown to three decimals, and keeps its exact value.** So 3.5 ft shows as
@@ -48,20 +53,22 @@ at the number that's read from each field, and stop at the numbers that are hand
 
 - **The plan is for what was typed:** the limit, the shape, the readings, the flow, the price and the
   chosen style of drains. A form gets a plan unless a field that's needed has no number in its range,
-  the floor doesn't fit the pool, or the limit leaves no water. Then, and only then, it gets a reason
-  (entry/form.stet).
+  the floor doesn't fit the pool, or the limit leaves no water in the main part. Then, and only
+  then, it gets a reason (entry/form.stet).
 - **Changing units keeps what each number means,** and text that couldn't be read is read in the new
   units. **Undoing a reset** keeps each entry and choice that differs from the example's by then, and
   brings back the rest (entry/form.stet).
 - **A form only counts as the example if it has all of the example's numbers and choices,** and the
   example still counts in other units (entry/form.stet).
-- **A plan is a whole number of drains, and none is deeper than the limit** or empties the pool.
+- **A plan is a whole number of drains, and none is deeper than the limit** or empties the pool. None
+  reaches the deep end's floor, even if a wing is deeper.
 - **The waterlines are the plan's drains.** They name each drain once, in order, at its own depth.
   There are at most two, and a second is the higher.
 - **Volume follows the floor's slope.** At every waterline, a rectangle or an L holds what geometry
-  says, to a cubic micrometer. For any outline, a deeper drain never leaves more water, and none is
-  left at the deep end's floor. How much a curved pool holds is only tested, so for those pools the
-  other rules are proved of the volumes that the page works out.
+  says, to a cubic micrometer, whatever its wing's depth. For any outline, a deeper drain never
+  leaves more water, and at the deep end's floor none is left but a deeper wing's. How much a curved
+  pool holds is only tested, so for those pools the other rules are proved of the volumes that the
+  page works out.
 - **Each refill's level is the exact mix of old and new water,** rounded up by less than a millionth
   of a ppm. The rules below go by those levels, so where exact sums would land just on a target, the
   last drain may go one mark deeper. Rounding a level up to a whole ppm for the screen never moves it

@@ -64,6 +64,32 @@ test "undoing a reset keeps what has been entered since, in this tab or another"
   }
 }
 
+// The example as an L, as it was saved by a page that didn't ask for the wing's depth.
+const ell_with_no_wing_depth: List<Text> = [
+  `{"units":"us","outline":"ell","has_salt":true,"style":"least_water","entries":[`,
+  `["length",{"text":"60","units":"us"}],["width",{"text":"30","units":"us"}],`,
+  `["wing_length",{"text":"20","units":"us"}],["wing_width",{"text":"15","units":"us"}],`,
+  `["shallow",{"text":"3.5","units":"us"}],["deep",{"text":"8","units":"us"}],`,
+  `["shelf",{"text":"20","units":"us"}],["slope",{"text":"25","units":"us"}],`,
+  `["calcium_now",{"text":"950","units":"us"}],["calcium_tap",{"text":"180","units":"us"}],`,
+  `["calcium_target",{"text":"350","units":"us"}],["stabilizer_now",{"text":"160","units":"us"}],`,
+  `["stabilizer_tap",{"text":"0","units":"us"}],["stabilizer_target",{"text":"50","units":"us"}],`,
+  `["salt_now",{"text":"3,200","units":"us"}],["salt_tap",{"text":"200","units":"us"}],`,
+  `["salt_target",{"text":"3,200","units":"us"}],["limit",{"text":"24","units":"us"}],`,
+  `["flow",{"text":"20","units":"us"}],["price",{"text":"6.50","units":"us"}]]}`,
+]
+
+test "a form that was saved with no wing depth opens with the same plan" {
+  tab = open_tab("/")
+  tab.store(:local, "pool-worksheet", ell_with_no_wing_depth.join(""))
+  tab.reload()
+  expect tab.value("Wing depth") == "" and tab.texts(css(".holds b")) == ["82,753 gal"]
+  expect tab.texts(css(".instruction"))
+    == ["Lower the water 24 in for drains 1–3, and 5 in for drain 4."]
+  tab.click("Rectangle")
+  expect tab.is_visible("This pool is an example")
+}
+
 test "damaged storage gives way to the example" {
   tab = open_tab("/")
   tab.type("Width", "15")

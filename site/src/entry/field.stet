@@ -10,6 +10,7 @@ pub table Field     | label: Str                | quantity: Quantity | may_be_ze
   width             | "Width"                   | :distance          | false             | max_length | "30"
   wing_length       | "Wing length"             | :distance          | false             | max_length | "20"
   wing_width        | "Wing width"              | :distance          | false             | max_length | "15"
+  wing_depth        | "Wing depth"              | :distance          | true              | max_depth  | ""
   shallow           | "Shallow depth"           | :distance          | true              | max_depth  | "3.5"
   deep              | "Deep depth"              | :distance          | false             | max_depth  | "8"
   shelf             | "Shallow end length"      | :distance          | true              | max_length | "20"

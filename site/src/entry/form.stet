@@ -73,10 +73,16 @@ pub fn Form.enter(edit self, field: Field, text: Str) {
 }
 
 pub fn Form.change_units(edit self, units: Units) {
-  // A number keeps its meaning, and any other text is read as if it had been typed just now.
+  // A number keeps its meaning, and any other text is read as if it had been typed just now. A
+  // blank has nothing to read, and is left alone so that Undo doesn't take it for a newer entry.
   claim every field: Field {
     if (old @entries).get(field) is some(entry) {
-      meant = if old @typed(field) is none { units } else { entry.units }
+      meant = if old @typed(field) is none and not entry.text.is_blank() {
+        units
+      } else {
+        entry.units
+      }
+
       @entries.get(field) == Entry { text: entry.text, units: meant }
     }
   }
@@ -85,7 +91,8 @@ pub fn Form.change_units(edit self, units: Units) {
 
   @units = units
   for field, edit entry in @entries {
-    if unit_of(field.quantity, entry.units).read(entry.text) is none { entry.units = units }
+    is_unread = unit_of(field.quantity, entry.units).read(entry.text) is none
+    if is_unread and not entry.text.is_blank() { entry.units = units }
   }
 }
 
@@ -151,9 +158,20 @@ pub fn Form.amount(self, field: Field) -> Int fails Problem {
   Int(amount)
 }
 
+// A form that was saved before a field was added has no entry for it.
+pub fn Form.is_blank(self, field: Field) -> Bool {
+  entry = @entries.get(field) else return true
+  entry.text.is_blank()
+}
+
+// Whether there's no plan without a number in this field.
 pub fn Form.needs(self, field: Field) -> Bool {
+  @asks_for(field) and not (field is :wing_depth and @is_blank(field))
+}
+
+pub fn Form.asks_for(self, field: Field) -> Bool {
   match field {
-    :wing_length | :wing_width => @outline is :ell
+    :wing_length | :wing_width | :wing_depth => @outline is :ell
     :salt_now | :salt_tap | :salt_target => @has_salt
     :shelf | :slope => not @has_level_floor()
     else => true
@@ -181,8 +199,14 @@ pub spec fn Form.floor_fits(self) -> Bool fails Problem {
 pub spec fn Form.describes(self, shape: Shape) -> Bool {
   has_outline = match shape.outline {
     :rectangle => @outline is :rectangle
-    :ell(wing) =>
-      @outline is :ell and @typed(:wing_length) == wing.length and @typed(:wing_width) == wing.width
+    :ell(wing) => @outline is :ell
+      and @typed(:wing_length) == wing.length
+      and @typed(:wing_width) == wing.width
+      and if @is_blank(:wing_depth) {
+        wing.depth == shape.shallow
+      } else {
+        @typed(:wing_depth) == wing.depth
+      }
     :rounded => @outline is :rounded
     :oval => @outline is :oval
   }
@@ -221,7 +245,10 @@ pub fn Form.shape(self) -> Shape fails Problem {
 fn Form.measured_outline(self) -> Outline fails Problem {
   match @outline {
     :rectangle => :rectangle
-    :ell => :ell(Wing { length: @amount(:wing_length), width: @amount(:wing_width), depth: @amount(:shallow) })
+    :ell => {
+      depth = @amount(if @is_blank(:wing_depth) { :shallow } else { :wing_depth })
+      :ell(Wing { length: @amount(:wing_length), width: @amount(:wing_width), depth })
+    }
     :rounded => :rounded
     :oval => :oval
   }
@@ -238,9 +265,11 @@ fn Form.reading(self, now: Field, tap: Field, target: Field) -> Reading fails Pr
 fn Form.job(self) -> Job fails Problem {
   pool = Pool(@shape())
   limit = @amount(:limit)
-  if pool.water_left(limit) == 0 {
+  is_emptied = pool.water_left(limit) == 0
+  if is_emptied or limit >= pool.shape.deep {
+    emptied = if is_emptied { "the pool" } else { "the pool, apart from its wing" }
     deep = @units.show(:drop, pool.shape.deep)
-    message = "That would empty the pool. A partial drain has to be less than {deep}."
+    message = "That would empty {emptied}. A partial drain has to be less than {deep}."
     fail Problem { field: :limit, message }
   }
 
@@ -249,11 +278,13 @@ fn Form.job(self) -> Job fails Problem {
   Job { pool, limit, calcium, stabilizer }
 }
 
-// A form is only refused for a bad field, a floor that doesn't fit or a limit that leaves no water.
+// A form is only refused for a bad field, a floor that doesn't fit or a limit that leaves no water
+// in the main part.
 pub spec fn Form.is_sound(self) -> Bool {
   @is_complete()
     and @shape() returns shape
     and @amount(:limit) returns limit
+    and limit < shape.deep
     and Pool(shape).water_left(limit) > 0
 }
 

@@ -1,4 +1,4 @@
-import ../rules/measures { centimeter, inch }
+import ../rules/measures { centimeter, foot, inch }
 
 fn example_with(field: Field, text: Str) -> Form {
   var form = Form.example()
@@ -73,6 +73,49 @@ test "a measurement that doesn't fit is told what it has to fit" {
     == ["limit: That would empty the pool. A partial drain has to be less than 96 in."]
 }
 
+fn ell_with_wing(depth: Str) -> Form { Form { ..example_with(:wing_depth, depth), outline: :ell } }
+
+test "an L's drains follow its wing's depth" {
+  (depth, last) = each(("", 10), (" ", 10), ("3'6\"", 10), ("8", 34), ("1.5", 5))
+  expect ell_with_wing(depth).estimate().plan.drops
+    == [24 * inch, 24 * inch, 24 * inch, last * inch / 2]
+  expect ell_with_wing("12").estimate().plan.drops == List.filled(4, 24 * inch) + [3 * inch]
+}
+
+test "a wing may be from 0 to 50 ft deep, and a blank one follows the shallow end" {
+  (text, feet) = each(("0", 0), ("50", 50), ("", 5))
+  var form = ell_with_wing(text)
+  form.enter(:shallow, "5")
+  expect form.estimate().plan.job.pool.shape.outline
+    == :ell(Wing { length: 20 * foot, width: 15 * foot, depth: feet * foot })
+  expect complaints(ell_with_wing("-1")) == ["wing_depth: This can't be negative."]
+}
+
+test "a bad shallow depth isn't blamed on a blank wing" {
+  var form = ell_with_wing("")
+  form.enter(:shallow, "")
+  expect complaints(form) == ["shallow: Fill this in."]
+}
+
+test "the limit has to leave water in the main part, however deep the wing is" {
+  var form = ell_with_wing("12")
+  form.enter(:limit, "95.9")
+  expect complaints(form) == []
+  form.enter(:limit, "96")
+  expect complaints(form) == [
+    "limit: That would empty the pool, apart from its wing. A partial drain has to be less than 96 in.",
+  ]
+  form.enter(:limit, "144")
+  expect complaints(form)
+    == ["limit: That would empty the pool. A partial drain has to be less than 96 in."]
+}
+
+test "other shapes ignore the wing's depth" {
+  outline = each(OutlineChoice.rectangle, OutlineChoice.rounded, OutlineChoice.oval)
+  form = Form { ..example_with(:wing_depth, each("12", "abc", "51")), outline }
+  expect complaints(form) == [] and form.job() == Form { ..Form.example(), outline }.job()
+}
+
 test "a field that isn't needed may be blank" {
   var form = Form { ..example_with(:deep, "3.5"), has_salt: false }
   form.enter(
@@ -112,7 +155,7 @@ test "an entry differs from the example until it's put back, in whichever units"
 
   // The same figures are another amount in another unit.
   form.enter(field, field.example)
-  expect form.is_example() == (units is :us or field.quantity is :level)
+  expect form.is_example() == (units is :us or field.quantity is :level or field is :wing_depth)
 }
 
 table Typed | text: Str {

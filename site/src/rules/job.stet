@@ -16,8 +16,9 @@ pub fn Mineral.other(self) -> Mineral {
 }
 
 // `limit` is the deepest safe drain. It has to leave some water, so that every drain is partial.
+// Water that's only in a deep wing doesn't count.
 pub data Job { pool: Pool, limit: Depth, calcium: Reading, stabilizer: Reading }
-  where limit > 0 and pool.volume() > 0 and pool.water_left(limit) > 0
+  where 0 < limit < pool.shape.deep and pool.volume() > 0 and pool.water_left(limit) > 0
 
 pub type DrainCount = Int where 0 <= it <= max_drains
 pub type Need = nothing | drains(DrainCount) | purer_water | too_many_drains

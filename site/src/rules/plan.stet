@@ -151,6 +151,9 @@ pub fn Plan.verdict(self, reading: Reading) -> Verdict {
 
 pub proof fn never_empties_the_pool(plan: Plan) {
   claim every drop in plan.drops { plan.job.pool.water_left(drop) > 0 }
+
+  // However deep its wing is, an L keeps some water in its main part.
+  claim every drop in plan.drops { drop < plan.job.pool.shape.deep }
 }
 
 // A reading that's said to stay within its target does so after every refill, and not just the

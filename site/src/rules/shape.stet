@@ -33,7 +33,7 @@ pub spec fn Shape.water_in_wing(self, drop: Depth) -> Int {
 pub fn Shape.slices(self) -> List<Slice> {
   match @outline {
     :rectangle => @straight_slices()
-    :ell(wing) => @straight_slices() + [level(wing.length * wing.width, @shallow)]
+    :ell(wing) => @straight_slices() + [level(wing.length * wing.width, wing.depth)]
     :rounded | :oval => @curved_slices()
   }
 }

@@ -34,7 +34,7 @@ view NumberInput(field: Field, ...input) {
     id={field.name}
     inputmode="decimal"
     autocomplete="off"
-    disabled={not worksheet.current.needs(field)}
+    disabled={not worksheet.current.asks_for(field)}
     aria-invalid={worksheet.problem_with(field) is not none}
     aria-describedby="unit-{field.name} note-{field.name}"
     value={worksheet.current.text(field)}

@@ -24,6 +24,7 @@ h2::before {
 .outlines [aria-pressed=true] svg { fill: var(--water-top) }
 
 .pairs { display: grid; grid-template-columns: repeat(2, minmax(0, 1fr)); gap: .75rem; align-items: start }
+.wide { grid-column: 1 / -1 }
 
 .readings { display: grid; grid-template-columns: auto repeat(3, minmax(0, 1fr)); gap: .4rem .5rem; align-items: center; font-size: .875rem }
 .readings :global(small) { grid-column: 1 / -1 }

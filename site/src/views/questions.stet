@@ -63,17 +63,18 @@ view PoolQuestions() {
         </button>
       }
     </div>
-    if worksheet.current.outline is :ell {
-      <small class="muted" id="wing-depth">
-        "The wing is taken to be as deep as the shallow end. If yours is deeper, the plan may fall short of its targets."
-      </small>
-    }
     <div class="pairs">
       <LabeledInput field={:length}/>
       <LabeledInput field={:width}/>
       if worksheet.current.outline is :ell {
         <LabeledInput field={:wing_length} hint="Along the pool's side"/>
         <LabeledInput field={:wing_width} hint="How far it juts out"/>
+        <div class="wide">
+          <LabeledInput
+            field={:wing_depth}
+            hint="Leave it blank if it's as deep as the shallow end"
+          />
+        </div>
       }
       <LabeledInput field={:shallow} hint="From the water's surface"/>
       <LabeledInput field={:deep} hint="At the deepest point"/>

@@ -19,21 +19,45 @@ test "each shape holds what geometry says" {
   expect tab.texts(css(".holds b")) == ["84,603 gal"]
 }
 
-test "an L's form says how deep its wing is taken to be" {
+test "only an L is asked for its wing's depth, which starts blank" {
   tab = open_tab("/")
-  expect tab.count(css("#wing-depth")) == 0
+  expect not tab.is_visible("Wing depth")
   tab.click("L-shape")
-  expect tab.has_text(css("#wing-depth"), "as deep as the shallow end")
+  expect tab.value("Wing depth") == "" and not tab.is_disabled("Wing depth")
+  expect tab.has_text(css("#note-wing_depth"), "blank if it's as deep as the shallow end")
+}
+
+test "a wing's depth that can't be used stops the plan of an L, and no other" {
+  tab = open_tab("/")
+  tab.click("L-shape")
+  (text, reason) = each(("abc", "Enter a number."), ("51", "Enter at most 50 ft."))
+  tab.type("Wing depth", text)
+  expect tab.texts(css(".unfinished li")) == ["Wing depth: {reason}"]
+  tab.click("Rectangle")
+  expect tab.texts(css(".instruction"))
+    == ["Lower the water 24 in for drains 1–3, and 11 in for drain 4."]
+}
+
+test "Undo brings back a wing's depth, even after a change of units" {
+  tab = open_tab("/")
+  tab.click("L-shape")
+  tab.type("Wing depth", "8")
+  tab.click("Reset")
+  tab.click("Meters, liters")
+  expect tab.is_disabled("Reset")
+  tab.click("Undo")
+  expect tab.value("Wing depth") == "2.438"
 }
 
 test "each field names the unit that it's read in" {
   tab = open_tab("/")
   tab.click("L-shape")
 
-  // The eight measurements come first, and then the limit, the flow and the price.
-  expect tab.texts(css(".input span")).join(" ") == "ft ft ft ft ft ft ft ft in gal/min $/1,000 gal"
+  // The nine measurements come first, and then the limit, the flow and the price.
+  expect tab.texts(css(".input span")).join(" ")
+    == "ft ft ft ft ft ft ft ft ft in gal/min $/1,000 gal"
   tab.click("Meters, liters")
-  expect tab.texts(css(".input span")).join(" ") == "m m m m m m m m cm L/min $/m³"
+  expect tab.texts(css(".input span")).join(" ") == "m m m m m m m m m cm L/min $/m³"
 }
 
 test "each reading's field is in the column that its heading names" {

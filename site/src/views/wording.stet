@@ -60,8 +60,8 @@ pub fn instruction(plan: Plan, units: Units) -> Text {
 // What to do about salt in a pool that needs no drain.
 pub fn salt_today(estimate: Estimate) -> Text? {
   // Salt isn't put in water that has yet to be replaced.
-  claim (result is some(_))
-    == (estimate.salt is some(_) and headline(estimate.plan) == all_is_well)
+  claim (result is not none)
+    == (estimate.salt is not none and headline(estimate.plan) == all_is_well)
 
   (plan, units) = (estimate.plan, estimate.units)
   salt = try estimate.salt
