@@ -86,6 +86,8 @@ at the number that's read from each field, and stop at the numbers that are hand
   for it is enough for both.
 - **Calcium or stabilizer is listed for a warning just if it ends over its target,** and "No drain is
   needed" is the headline just if both are within their targets today (views/wording.stet).
+- **There's a warning of a bare floor just if a drain reaches the shallow end's floor or a wing's**
+  (views/wording.stet). That it names the right one, or both, is only tested.
 - **A miss is given the right reason.** A reading needs purer water just if it's over a target that's
   at or below the tap's level. It needs too many drains only if its target is above that level, and
   no 50 drains within the limit would reach it. It's pushed over just if it starts within its target

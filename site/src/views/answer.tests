@@ -97,6 +97,16 @@ test "an L with a diving well in its wing gets a plan for all of its water" {
   expect tab.texts(css(".totals dt + dd")) == ["116,509 gal", "97 h 6 min", "$757.31", "1,813 lb"]
 }
 
+// A drain of 24 in takes 3,600 cubic feet from the main part, and all 450 from the wing.
+test "a drain below a shallow wing's floor takes only the water that's there" {
+  tab = open_tab("/")
+  tab.click("L-shape")
+  tab.type("Wing depth", "1.5")
+  expect tab.texts(css(".holds b, #total-water dt + dd")) == ["78,265 gal", "94,161 gal"]
+  expect tab.texts(css(".instruction"))
+    == ["Lower the water 24 in for drains 1–3, and 2.5 in for drain 4."]
+}
+
 test "the page says why a reading governs" {
   tab = open_tab("/")
   tab.type("Stabilizer target", "30")

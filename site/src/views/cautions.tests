@@ -9,3 +9,26 @@ test "a bare floor gets a warning, going by the drains and not by the limit" wit
   tab.click("Equal drains")
   expect tab.count(css(".alert.warning")) == 0
 }
+
+test "an L's warning says which floors are uncovered, on the page and in the copy" with test_tabs {
+  set_time_limit(120s)
+  tab = open_tab("/")
+  tab.click("L-shape")
+  for (wing, limit, floors) in [
+    ("1.5", "24", "the wing's floor"),
+    ("2", "24", "the wing's floor"),
+    ("8", "42", "the shallow floor"),
+    ("1.5", "42", "both the shallow floor and the wing's floor"),
+    ("", "42", "both the shallow floor and the wing's floor"),
+  ] {
+    tab.type("Wing depth", wing)
+    tab.type("Deepest safe drain", limit)
+    tab.click("Copy plan")
+    warning = "Lowering the water {limit} in uncovers {floors}."
+    expect tab.has_text(css(".alert.warning"), warning) and tab.copied()?.contains(warning) == true
+  }
+
+  tab.type("Wing depth", "2")
+  tab.type("Deepest safe drain", "23.5")
+  expect tab.count(css(".alert.warning")) == 0
+}

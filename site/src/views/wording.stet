@@ -81,9 +81,23 @@ pub fn salt_today(estimate: Estimate) -> Text? {
 }
 
 pub fn bare_floor(plan: Plan, units: Units) -> Text? {
+  // No drain reaches a floor without a warning, and there's no warning unless one does.
+  claim (result is some(_)) == any drop in plan.drops {
+    drop >= plan.job.pool.shape.shallow
+      or (plan.job.pool.shape.outline is :ell(wing) and drop >= wing.depth)
+  }
+
+  shape = plan.job.pool.shape
   deepest = try plan.drops.max()
-  if deepest < plan.job.pool.shape.shallow { return none }
-  "Lowering the water {units.show(:drop, deepest)} uncovers the shallow floor. A vinyl liner can shift or shrink when it's bare, and plaster can crack in the sun."
+  is_wing_bare = shape.outline is :ell(wing) and deepest >= wing.depth
+  floors = match (deepest >= shape.shallow, is_wing_bare) {
+    (true, true) => "both the shallow floor and the wing's floor"
+    (true, false) => "the shallow floor"
+    (false, true) => "the wing's floor"
+    (false, false) => return none
+  }
+
+  "Lowering the water {units.show(:drop, deepest)} uncovers {floors}. A vinyl liner can shift or shrink when it's bare, and plaster can crack in the sun."
 }
 
 // This is only asked of a job that has drains.
