@@ -39,6 +39,8 @@ The owner has settled these. The sections after this one say what's proved and w
   wing's fields, whatever they hold.
 - **The wing's floor is level, and the water falls to one level everywhere.** So the page doesn't
   allow for a wing that slopes, or for a deep wing that keeps its water behind a shallower floor.
+- **The cross-section marks a wing's floor** if its depth differs from the shallow end's. The mark is
+  to scale in depth only, and runs the pool's whole length, since the form doesn't ask where the wing is.
 - **Reset is enabled whenever anything but the units differs from the example,** be it an entry, the
   shape, the style of drains or the salt switch. Otherwise the page says "This pool is an example".
 - **A converted entry is shown to three decimals, and keeps its exact value.** So 3.5 ft shows as
@@ -113,8 +115,9 @@ at the number that's read from each field, and stop at the numbers that are hand
 - All that the page shows, such as the advice for each reason. Its tests read back the sentences, the
   totals, the table, the drawings and the copied plan, and check that each label leads to its field.
   They also check that the copy has the page's warnings, and that following the advice on salt leads
-  to the level that it names, with or without drains.
-- Saving.
+  to the level that it names, with or without drains. The wing's label is measured in a browser, to
+  see that it fits a phone and hides no other.
+- Saving, and opening a form that was saved with no wing depth.
 
 ## What's checked as it runs
 

@@ -18,6 +18,11 @@ test "on a phone, the page fits and a button leads from the form to the plan" {
 test "the largest pool, price and levels can all be shown" {
   set_time_limit(120s)
   tab = open_tab("/")
+  tab.click("L-shape")
+  for (label, text) in [("Wing length", "500"), ("Wing width", "500"), ("Wing depth", "50")] {
+    tab.type(label, text)
+  }
+
   tab.click(each("L-shape", "Oval or circle"))
   for (label, text) in [
     ("Length", "500"), ("Width", "500"), ("Deep depth", "50"), ("Deepest safe drain", "150"),

@@ -10,6 +10,7 @@
   --plaster: light-dark(#e3f0f3, #3a4d57);
   --line: light-dark(#0b4a66, #d9f4ff);
   --limit: light-dark(#d03a27, #ff8672);
+  --wing: light-dark(#6a3fb0, #cdb2ff);
   --move: 1.1s ease-in-out;
   padding: calc(var(--sky) + var(--freeboard)) var(--bank) .75rem;
   overflow: hidden;
@@ -47,13 +48,19 @@
 .water { position: absolute; inset: 0; background: linear-gradient(var(--water-top), var(--water-bottom)); transition: top var(--move) }
 .cloud { height: 100%; background: #b4d3b880; transition: opacity var(--move) }
 
-.waterline, .limit { position: absolute; right: 0; margin-top: -1px; font-size: .8rem; font-weight: 600; white-space: nowrap }
-.waterline span, .limit span { position: absolute; z-index: 1; top: .25rem; padding: .1rem .5rem; border-radius: 1rem; color: white }
+.waterline, .limit, .wing { position: absolute; right: 0; margin-top: -1px; font-size: .8rem; font-weight: 600; white-space: nowrap }
+.waterline span, .limit span, .wing span { position: absolute; z-index: 1; top: .25rem; padding: .1rem .5rem; border-radius: 1rem; color: white }
 .waterline { border-top: 2px solid var(--line) }
 .waterline span { right: 1.9rem; background: #0b4a66 }
 .waterline.shorter span { top: auto; bottom: .35rem }
 .limit { inset-inline: calc(-1 * var(--bank)); margin-top: 1px; border-top: 2px dashed var(--limit) }
 .limit span { left: .4rem; background: #c2321f }
+.wing { left: 0; min-height: .4rem; border-top: 3px dotted var(--wing) }
+.wing::before { content: ""; position: absolute; inset: 0 auto 0 30%; border-left: 2px solid var(--wing) }
+.wing span { top: 100%; left: 30%; translate: -50%; background: #6a3fb0 }
+
+/* The wing's label may hang below a limit's that's already under the pool. */
+.basin:has(.wing) { margin-bottom: 3.75rem }
 
 .parasol { position: absolute; bottom: calc(100% + var(--freeboard)); left: 10%; width: 6.5rem }
 .ladder { position: absolute; top: -46px; right: -21px; width: 44px }
@@ -65,7 +72,7 @@
 
 @media (max-width: 40rem) {
   .floor b { display: block }
-  .waterline, .limit { font-size: .72rem }
+  .waterline, .limit, .wing { font-size: .72rem }
 }
 
 @media (prefers-reduced-motion: reduce) {

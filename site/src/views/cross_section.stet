@@ -8,8 +8,12 @@ import ./scenery { Duck, Ladder, Parasol }
 import ./wording
 
 fn along(shape: Shape, distance: Length) -> F64 { percentage(distance, shape.length) }
-fn down(shape: Shape, depth: Depth) -> F64 { percentage(depth, shape.deep) }
+fn down(shape: Shape, depth: Depth) -> F64 { percentage(depth, deepest_floor(shape)) }
 fn percentage(part: Int, whole: Int) -> F64 { (F64(part) * 10_000.0 / F64(whole)).round() / 100.0 }
+
+fn deepest_floor(shape: Shape) -> Depth {
+  if shape.outline is :ell(wing) { max(shape.deep, wing.depth) } else { shape.deep }
+}
 
 // The water is drawn lowered by `drop`, and its `cloudiness` is from 0 to 1.
 pub view CrossSection(plan: Plan, units: Units, drop: Depth, cloudiness: F64) {
@@ -20,6 +24,7 @@ pub view CrossSection(plan: Plan, units: Units, drop: Depth, cloudiness: F64) {
       <Parasol class="parasol"/>
       <Shell shape={shape} drop={drop} cloudiness={cloudiness}/>
       <Ladder class="ladder"/>
+      <WingFloor plan={plan} units={units}/>
       <Waterlines plan={plan} units={units}/>
       <div
         class="duck"
@@ -35,19 +40,36 @@ pub view CrossSection(plan: Plan, units: Units, drop: Depth, cloudiness: F64) {
 
 view Shell(shape: Shape, drop: Depth, cloudiness: F64) {
   (brink, foot) = (along(shape, shape.shelf), along(shape, shape.shelf + shape.slope))
-  shallow = down(shape, shape.shallow)
+  (shallow, deep) = (down(shape, shape.shallow), down(shape, shape.deep))
 
   <svg class="walls" viewBox="0 0 100 100" preserveAspectRatio="none" aria-hidden="true">
-    <polyline points="0,0 0,{shallow} {brink},{shallow} {foot},100 100,100 100,0"/>
+    <polyline points="0,0 0,{shallow} {brink},{shallow} {foot},{deep} 100,{deep} 100,0"/>
   </svg>
   <div
     class="tiles"
-    style.clip-path="polygon(0 0, 0 {shallow}%, {brink}% {shallow}%, {foot}% 100%, 100% 100%, 100% 0)"
+    style.clip-path="polygon(0 0, 0 {shallow}%, {brink}% {shallow}%, {foot}% {deep}%, 100% {deep}%, 100% 0)"
   >
     <div class="water" style.top="{down(shape, drop)}%">
       <div class="cloud" style.opacity={cloudiness}></div>
     </div>
   </div>
+}
+
+// No other label is lower than the limit's, so this one hangs below that, on a thread from its
+// line.
+view WingFloor(plan: Plan, units: Units) {
+  shape = plan.job.pool.shape
+
+  if shape.outline is :ell(wing) and wing.depth != shape.shallow {
+    top = down(shape, wing.depth)
+    <div
+      class="wing"
+      style.top="{top}%"
+      style.height="calc({down(shape, plan.job.limit) - top}% + 2rem)"
+    >
+      <span>"Wing floor: {units.show(:distance, wing.depth)} deep"</span>
+    </div>
+  }
 }
 
 // The first waterline's label hangs below it, and that of a shorter last drain stands above, so

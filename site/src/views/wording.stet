@@ -82,7 +82,7 @@ pub fn salt_today(estimate: Estimate) -> Text? {
 
 pub fn bare_floor(plan: Plan, units: Units) -> Text? {
   // No drain reaches a floor without a warning, and there's no warning unless one does.
-  claim (result is some(_)) == any drop in plan.drops {
+  claim (result is not none) == any drop in plan.drops {
     drop >= plan.job.pool.shape.shallow
       or (plan.job.pool.shape.outline is :ell(wing) and drop >= wing.depth)
   }
