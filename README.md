@@ -107,7 +107,8 @@ at the number that's read from each field, and stop at the numbers that are hand
 - The volumes of curved pools. They're compared with answers worked out by hand, and every outline
   is compared with a slow model, to within 0.01% of the full pool.
 - Turning a field's text into a number, the limit included. That covers each field's unit and range,
-  which fields are needed, and that the tape has a mark at each half inch or centimeter.
+  which fields are needed, what counts as blank, and that the tape has a mark at each half inch or
+  centimeter.
 - Turning numbers into text, which covers converting units and counting bags. A depth is written
   to a thousandth of an inch or a centimeter, and never reads back as deeper. A number that's typed
   with up to three decimals is written as itself, a level in full, and a weight to within half a

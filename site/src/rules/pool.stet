@@ -124,4 +124,10 @@ proof fn straight_pool_adds_up(pool: Pool, drop: Depth) {
 pub proof fn only_a_wing_is_below_the_deep_end(pool: Pool, drop: Depth) {
   require drop >= pool.shape.deep
   claim pool.water_left(drop) == pool.shape.water_in_wing(drop)
+
+  if pool.shape.is_straight() {
+    straight_pool_adds_up(pool, drop)
+  } else {
+    prove every part in pool.slices { part.water_left(drop) == 0 }
+  }
 }
