@@ -18,8 +18,6 @@ It's written in Stet, whose pages are experimental. It has only been tried in Ch
 
 ## Rules and limits
 
-The owner has settled these. The sections after this one say what's proved and what's tested.
-
 - **If one target is out of reach,** the page still plans for the other, under a warning. If the tap
   water is harder than the pool, those refills take calcium further from its target.
 - **If a reading is already within a target that's at or below the tap water's level,** it needs no
@@ -39,8 +37,8 @@ The owner has settled these. The sections after this one say what's proved and w
   wing's fields, whatever they hold.
 - **The wing's floor is level, and the water falls to one level everywhere.** So the page doesn't
   allow for a wing that slopes, or for a deep wing that keeps its water behind a shallower floor.
-- **The cross-section marks a wing's floor** if its depth differs from the shallow end's. The mark is
-  to scale in depth only, and runs the pool's whole length, since the form doesn't ask where the wing is.
+- **The cross-section marks a wing's floor** if its depth differs from the shallow end's. The mark
+  is to scale in depth only. It runs the pool's whole length, since the wing's place isn't asked for.
 - **Reset is enabled whenever anything but the units differs from the example,** be it an entry, the
   shape, the style of drains or the salt switch. Otherwise the page says "This pool is an example".
 - **A converted entry is shown to three decimals, and keeps its exact value.** So 3.5 ft shows as
