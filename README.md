@@ -46,6 +46,30 @@ It's written in Stet, whose pages are experimental. It has only been tried in Ch
 - **A comma in "1,250" separates thousands,** in meters too. In "1,25" and "0,250" it's a decimal
   point. A number with more than six decimals is refused.
 
+### The timetable
+
+- **It needs a start date.** Until there is one, the rest of its section is ignored, and one line on
+  the screen offers it. That line isn't copied or printed. A plan with no drains has neither.
+- **Each drain is pumped out, refilled, mixed and tested,** each step as early as it can be. The pump
+  pauses outside working hours, and so does a hose that may not run unattended. A mix has to start in
+  working hours, and a test is made in them. Each length is rounded up to a minute.
+- **The minutes that work starts and ends are both working hours.** From 8:00 to 17:00 the pump runs
+  for 9 hours. At 17:00 the pool may fill with no timer, a mix may start and a test may be made. But a
+  step starts when it first runs, so a pump that's ready at 17:00 starts on the next working day.
+- **Holidays and clock changes are ignored,** so every day has 24 hours. No date is compared with
+  today's, so the latest start may be in the past.
+- **The pool reopens at the last test.** The days closed count that day and the day of the first
+  pumping. If there would be more than 366, the page says just that. If calcium or stabilizer ends
+  over its target, the reopening says so.
+- **The water is below full from the start of a pumping to the end of its refill.** Each drain is a
+  stretch of its own, even if no mixing time lets the next begin in the minute that the pool is full.
+- **"Reopen by" is met at any time on that day.** One that's before the start date is missed, and
+  isn't a bad entry. Met or not, the page gives the latest working day to start on.
+- **A bad entry in this section takes away the timetable alone,** and its reason is copied and printed
+  in its place. Nothing here changes the drains, the totals or the warnings.
+- **Undo treats each working day as a choice of its own.** A form that was saved before there was a
+  timetable opens with the example's entries for it.
+
 ## What's proved
 
 These are proved for every input, in site/src/rules unless another file is named. The proofs start
