@@ -20,11 +20,18 @@ pub type Price = Int where 0 <= it <= max_price
 pub data Tap { flow: Flow, price: Price }
 
 // A minute that's begun counts as a whole one.
+pub fn minutes_to_move(water: Volume, flow: Flow) -> Int {
+  claim (result - 1) * flow * nanoliter < water <= result * flow * nanoliter
+  claim never panics
+
+  Int(divide_up(water, i128(flow) * nanoliter))
+}
+
 pub fn Tap.minutes_to_fill(self, water: Volume) -> Int {
   claim (result - 1) * @flow * nanoliter < water <= result * @flow * nanoliter
   claim never panics
 
-  Int(divide_up(water, i128(@flow) * nanoliter))
+  minutes_to_move(water, @flow)
 }
 
 // This is the nearest cent, and half a cent goes up.
