@@ -115,6 +115,22 @@ fn Routine.is_endless(self, lengths: Lengths) -> Bool {
   lengths.pump > max_days_closed * working_day or lengths.refill > max_days_closed * hose_day
 }
 
+pub fn Work.reopens_by(self, start_day: Int, last_day: Int) -> Bool {
+  @lay_out(start_day).reopening() < (last_day + 1) * minutes_a_day
+}
+
+// This goes back a day at a time, so it's only for work that has a timetable.
+pub fn Work.latest_start(self, last_day: Int) -> Int {
+  claim @routine.week.works_on(result) and @reopens_by(result, last_day)
+  claim every later: Int {
+    if later > result { not @reopens_by(later, last_day) }
+  }
+
+  var day = last_day
+  while not @reopens_by(day, last_day) { day -= 1 }
+  day
+}
+
 pub fn Timetable.closing(self) -> Int { @rounds[0].pump.start }
 pub fn Timetable.reopening(self) -> Int { @rounds[@rounds.size - 1].tested }
 

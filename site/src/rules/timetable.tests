@@ -134,3 +134,21 @@ test "a hose needs a timer from the minute after work ends" {
     expect work.routine.needs_timer(work.lay_out(0).rounds[0]) == needs_timer
   }
 }
+
+test "the latest start is in time, and none in the next week is" (
+  drawn: DrawnWork,
+  last_day: NearbyDay,
+) {
+  set_time_limit(120s)
+  work = drawn.work()
+  latest = work.latest_start(last_day)
+  expect work.routine.week.days[time.Date.from_day_number(latest).weekday() - 1]
+  for day in latest..=latest + 7 {
+    reopening = slow_rounds(work, day)[2].tested
+    expect (reopening < (last_day + 1) * 1440) == (day == latest)
+  }
+}
+
+test "work that takes one day may start on the day that it's due" {
+  expect work_of(every_day, [Lengths { pump: 60, refill: 60 }]).latest_start(9) == 9
+}
