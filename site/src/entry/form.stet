@@ -6,6 +6,7 @@ import ../rules/plan { Plan, Style }
 import ../rules/pool { Pool }
 import ../rules/shape { Outline, Shape, Wing }
 import ../rules/supplies { Tap }
+import ./entry { Entry }
 import ./field { Field }
 import ./units { Units, unit_of }
 
@@ -16,10 +17,6 @@ pub table OutlineChoice | label: Str {
   oval                  | "Oval or circle"
 }
 
-// An entry keeps the units that it was typed in, so that changing units back and forth loses
-// nothing.
-pub data Entry { text: Text, units: Units }
-
 pub data Form {
   units: Units,
   outline: OutlineChoice,
@@ -29,7 +26,6 @@ pub data Form {
 }
 
 pub OutlineChoice is Json
-pub Entry is Json
 pub Form is Json
 
 pub data Problem { key field: Field, message: Text }
@@ -73,8 +69,7 @@ pub fn Form.enter(edit self, field: Field, text: Str) {
 }
 
 pub fn Form.change_units(edit self, units: Units) {
-  // A number keeps its meaning, and any other text is read as if it had been typed just now. A
-  // blank has nothing to read, and is left alone so that Undo doesn't take it for a newer entry.
+  // A number keeps its meaning, and any other text but a blank is read in the new units.
   claim every field: Field {
     if (old @entries).get(field) is some(entry) {
       meant = if old @typed(field) is none and not entry.text.is_blank() {
@@ -90,10 +85,7 @@ pub fn Form.change_units(edit self, units: Units) {
   claim identical(self, Form { ..old self, units, entries: @entries })
 
   @units = units
-  for field, edit entry in @entries {
-    is_unread = unit_of(field.quantity, entry.units).read(entry.text) is none
-    if is_unread and not entry.text.is_blank() { entry.units = units }
-  }
+  for field, edit entry in @entries { entry.change_units(field.quantity, units) }
 }
 
 // `reset` is the form that took the place of `before`.
@@ -122,18 +114,13 @@ pub fn Form.undo_reset(edit self, before: Form, reset: Form) {
 // What a field shows, in the units that are chosen now.
 pub fn Form.text(self, field: Field) -> Text {
   entry = @entries.get(field) else return ""
-  unit = unit_of(field.quantity, @units)
-  if unit == unit_of(field.quantity, entry.units) { return entry.text }
-
-  // What can't be converted stays as it was typed, so that it can be corrected.
-  amount = unit_of(field.quantity, entry.units).read(entry.text) else return entry.text
-  if 0 <= amount <= Int.max_value() { unit.number(Int(amount)) } else { entry.text }
+  entry.shown(field.quantity, @units)
 }
 
 // The number in a field, going by the units that it was typed in.
 pub fn Form.typed(self, field: Field) -> i128? {
   entry = try @entries.get(field)
-  unit_of(field.quantity, entry.units).read(entry.text)
+  entry.typed(field.quantity)
 }
 
 pub fn Form.amount(self, field: Field) -> Int fails Problem {
@@ -145,17 +132,9 @@ pub fn Form.amount(self, field: Field) -> Int fails Problem {
   claim never panics
 
   entry = @entries.get(field) else fail Problem { field, message: "Fill this in." }
-  if entry.text.is_blank() { fail Problem { field, message: "Fill this in." } }
-
-  unit = unit_of(field.quantity, entry.units)
-  amount = unit.read(entry.text) else fail Problem { field, message: "Enter a number." }
-  if amount < 0 { fail Problem { field, message: "This can't be negative." } }
-  if amount == 0 and not field.may_be_zero { fail Problem { field, message: "Enter more than 0." } }
-  if amount > field.most {
-    fail Problem { field, message: "Enter at most {@units.show(field.quantity, field.most)}." }
+  entry.amount(field.quantity, field.may_be_zero, field.most, @units) catch mistake {
+    fail Problem { field, message: mistake.message }
   }
-
-  Int(amount)
 }
 
 // A form that was saved before a field was added has no entry for it.
