@@ -3,9 +3,11 @@ import storage
 import widgets/toasts
 import ./entry/field { Field }
 import ./entry/form { Estimate, Form, OutlineChoice }
+import ./entry/timing { TypedField }
 import ./entry/units { Units }
 import ./rules/plan { Style }
 import ./rules/shape { Shape }
+import ./rules/week { Weekday }
 
 live saved = storage.slot("pool-worksheet", Form.example())
 
@@ -24,6 +26,18 @@ pub fn set_units(chosen: Units) { @saved.change(it => it.change_units(chosen)) }
 pub fn set_outline(outline: OutlineChoice) { @saved.change(it => it.outline = outline) }
 pub fn set_has_salt(has_salt: Bool) { @saved.change(it => it.has_salt = has_salt) }
 pub fn set_style(style: Style) { @saved.change(it => it.style = style) }
+
+pub fn enter_timing(entry: TypedField, text: Str) {
+  @saved.change(it => it.timing.enter(entry, text, it.units))
+}
+
+pub fn set_working_day(day: Weekday, is_worked: Bool) {
+  @saved.change(it => it.timing.working_days[day] = is_worked)
+}
+
+pub fn set_hose_unattended(is_allowed: Bool) {
+  @saved.change(it => it.timing.is_hose_unattended = is_allowed)
+}
 
 pub action return_to_example() {
   overlap if running

@@ -29,19 +29,16 @@ pub fn Entry.change_units(edit self, quantity: Quantity, units: Units) {
 }
 
 // `units` are those to explain a mistake in.
-pub fn Entry.amount(
-  self,
-  quantity: Quantity,
-  may_be_zero: Bool,
-  most: Int,
-  units: Units,
-) -> Int fails Mistake {
+pub fn Entry.amount(self, quantity: Quantity, may_be_zero: Bool, most: Int, units: Units) -> Int
+    fails Mistake {
   if @text.is_blank() { fail Mistake { message: "Fill this in." } }
 
   amount = @typed(quantity) else fail Mistake { message: "Enter a number." }
   if amount < 0 { fail Mistake { message: "This can't be negative." } }
   if amount == 0 and not may_be_zero { fail Mistake { message: "Enter more than 0." } }
-  if amount > most { fail Mistake { message: "Enter at most {units.show(quantity, most)}." } }
+  if amount > most {
+    fail Mistake { message: "Enter at most {units.show(quantity, most)}." }
+  }
 
   Int(amount)
 }

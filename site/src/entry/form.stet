@@ -8,6 +8,7 @@ import ../rules/shape { Outline, Shape, Wing }
 import ../rules/supplies { Tap }
 import ./entry { Entry }
 import ./field { Field }
+import ./timing { Timing }
 import ./units { Units, unit_of }
 
 pub table OutlineChoice | label: Str {
@@ -23,6 +24,7 @@ pub data Form {
   has_salt: Bool,
   style: Style,
   entries: Map<Field, Entry>,
+  timing: Timing = Timing {},
 }
 
 pub OutlineChoice is Json
@@ -82,10 +84,15 @@ pub fn Form.change_units(edit self, units: Units) {
     }
   }
 
-  claim identical(self, Form { ..old self, units, entries: @entries })
+  spec pump = (old @timing).pump_flow
+  spec is_unread = pump.typed(:flow) is none and not pump.text.is_blank()
+  spec pump_flow = if is_unread { Entry { text: pump.text, units } } else { pump }
+  claim @timing == Timing { ..old @timing, pump_flow }
+  claim identical(self, Form { ..old self, units, entries: @entries, timing: @timing })
 
   @units = units
   for field, edit entry in @entries { entry.change_units(field.quantity, units) }
+  @timing.pump_flow.change_units(:flow, units)
 }
 
 // `reset` is the form that took the place of `before`.
@@ -99,8 +106,10 @@ pub fn Form.undo_reset(edit self, before: Form, reset: Form) {
   claim @outline == if old @outline == reset.outline { before.outline } else { old @outline }
   claim @has_salt == if old @has_salt == reset.has_salt { before.has_salt } else { old @has_salt }
   claim @style == if old @style == reset.style { before.style } else { old @style }
+  claim @timing == (old @timing).undone(before.timing, reset.timing)
   claim @units == old @units
 
+  @timing = @timing.undone(before.timing, reset.timing)
   if @outline == reset.outline { @outline = before.outline }
   if @has_salt == reset.has_salt { @has_salt = before.has_salt }
   if @style == reset.style { @style = before.style }

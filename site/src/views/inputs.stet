@@ -1,5 +1,6 @@
-// The fields that numbers are typed in.
+// The fields that numbers, dates and times are typed in.
 import ../entry/field { Field }
+import ../entry/timing { TimingField }
 import ../entry/units { unit_of }
 import ../worksheet
 
@@ -10,12 +11,35 @@ pub view LabeledInput(field: Field, hint: Str = "") {
       <NumberInput field={field}/>
       <span id="unit-{field.name}">{unit_of(field.quantity, worksheet.current.units).symbol}</span>
     </div>
-    if worksheet.problem_with(field) is some(message) {
-      <small class="danger" id="note-{field.name}">{message}</small>
-    } else if not hint.is_empty() {
-      <small class="muted" id="note-{field.name}">{hint}</small>
-    }
+    <Note name={field.name} problem={worksheet.problem_with(field)} hint={hint}/>
   </div>
+}
+
+pub view TimingInput(field: TimingField, unit: Str = "", hint: Str = "", ...input) {
+  <div class="entry">
+    <label for={field.name}>{field.label}</label>
+    <div class="input">
+      <input
+        id={field.name}
+        autocomplete="off"
+        aria-describedby="unit-{field.name} note-{field.name}"
+        value={worksheet.current.timing.text(field, worksheet.current.units)}
+        on.input={worksheet.enter_timing(field, value)}
+        ...
+      />
+      if not unit.is_empty() { <span id="unit-{field.name}">{unit}</span> }
+    </div>
+    <Note name={field.name} problem={none} hint={hint}/>
+  </div>
+}
+
+// What's written under a field. A problem takes the place of its hint.
+pub view Note(name: Str, problem: Text?, hint: Str = "") {
+  if problem is some(message) {
+    <small class="danger" id="note-{name}">{message}</small>
+  } else if not hint.is_empty() {
+    <small class="muted" id="note-{name}">{hint}</small>
+  }
 }
 
 // One mineral's row in the grid of readings.

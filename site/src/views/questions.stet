@@ -4,6 +4,7 @@ import ../entry/units { Units }
 import ../rules/pool { Pool }
 import ../worksheet
 import ./inputs { LabeledInput, ReadingInputs }
+import ./timing_questions { TimingQuestions }
 
 pub view Questions() {
   <div class="questions">
@@ -20,6 +21,10 @@ pub view Questions() {
     <PoolQuestions/>
     <WaterQuestions/>
     <RefillQuestions/>
+    <section>
+      <h2>"The timetable"</h2>
+      <div class="pairs"><TimingQuestions/></div>
+    </section>
   </div>
 }
 

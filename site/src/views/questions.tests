@@ -53,11 +53,12 @@ test "each field names the unit that it's read in" {
   tab = open_tab("/")
   tab.click("L-shape")
 
-  // The nine measurements come first, and then the limit, the flow and the price.
+  // The nine measurements come first, and then the limit, the flow, the price, the pump's flow
+  // and the mixing time.
   expect tab.texts(css(".input span")).join(" ")
-    == "ft ft ft ft ft ft ft ft ft in gal/min $/1,000 gal"
+    == "ft ft ft ft ft ft ft ft ft in gal/min $/1,000 gal gal/min hours"
   tab.click("Meters, liters")
-  expect tab.texts(css(".input span")).join(" ") == "m m m m m m m m m cm L/min $/m³"
+  expect tab.texts(css(".input span")).join(" ") == "m m m m m m m m m cm L/min $/m³ L/min hours"
 }
 
 test "each reading's field is in the column that its heading names" {
