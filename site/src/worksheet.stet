@@ -3,7 +3,7 @@ import storage
 import widgets/toasts
 import ./entry/field { Field }
 import ./entry/form { Estimate, Form, OutlineChoice }
-import ./entry/timing { TypedField }
+import ./entry/timing { TimingField, TypedField }
 import ./entry/units { Units }
 import ./rules/plan { Style }
 import ./rules/shape { Shape }
@@ -16,9 +16,14 @@ pub live is_example = @current.is_example()
 pub live problems = @current.problems()
 pub live pool_shape: Shape? = @current.shape() catch _ { none }
 pub live estimate: Estimate? = @current.estimate() catch _ { none }
+pub live timing_problems = @current.timing.problems(@current.units)
 
 pub fn problem_with(entry: Field) -> Text? {
   @problems.first_where(it => it.field == entry)?.message
+}
+
+pub fn timing_problem_with(entry: TimingField) -> Text? {
+  @timing_problems.first_where(it => it.field == entry)?.message
 }
 
 pub fn enter(entry: Field, text: Str) { @saved.change(it => it.enter(entry, text)) }

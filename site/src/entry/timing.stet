@@ -1,8 +1,12 @@
 // What has been entered in the form's section for the timetable. It's kept apart from the entries
 // that the plan is made from.
 import json { Json }
+import time
+import ../rules/supplies { max_flow }
+import ../rules/timetable { Routine, max_mixing_minutes }
+import ../rules/week { ClockTime, Week }
 import ./entry { Entry }
-import ./units { Units }
+import ./units { Units, minute, unit_of }
 
 pub table TimingField | label: Str {
   start_date          | "Start date"
@@ -30,6 +34,11 @@ pub data Timing {
 }
 
 pub Timing is Json
+
+pub data TimingProblem { key field: TimingField, message: Text }
+
+// What the entries ask for. `last_day` is the day to reopen by.
+pub data Request { start_day: Int, last_day: Int?, routine: Routine }
 
 // What a field shows when these units are chosen.
 pub fn Timing.text(self, field: TypedField, units: Units) -> Text {
@@ -87,4 +96,113 @@ pub fn Timing.undone(self, before: Timing, reset: Timing) -> Timing {
 
 fn newer<T: Equal + Copy>(now: T, before: T, reset: T) -> T {
   if now == reset { before } else { now }
+}
+
+// A date's day number, which is none if the date is blank.
+fn read_day(field: TimingField, text: Str) -> Int? fails TimingProblem {
+  if text.is_blank() { return none }
+
+  date = time.Date.parse(text) else fail TimingProblem { field, message: "Enter a date." }
+  date.day_number()
+}
+
+fn read_clock(field: TimingField, text: Str) -> ClockTime fails TimingProblem {
+  clock = time.TimeOfDay.parse(text) else fail TimingProblem { field, message: "Enter a time." }
+  clock.hour * 60 + clock.minute
+}
+
+fn Timing.end_of_work(self) -> ClockTime fails TimingProblem {
+  ends = read_clock(:work_ends, @work_ends)
+
+  // A start that can't be read is a problem of its own.
+  starts = read_clock(:work_starts, @work_starts) catch _ { return ends }
+  if ends <= starts {
+    fail TimingProblem { field: :work_ends, message: "Enter a time after work starts." }
+  }
+
+  ends
+}
+
+fn Timing.days_of_work(self) -> [Bool; 7] fails TimingProblem {
+  if not @working_days.has(true) {
+    fail TimingProblem { field: :working_days, message: "Choose at least one." }
+  }
+
+  @working_days
+}
+
+fn Timing.flow(self, units: Units) -> Int fails TimingProblem {
+  @pump_flow.amount(:flow, false, max_flow, units) catch mistake {
+    fail TimingProblem { field: :pump_flow, message: mistake.message }
+  }
+}
+
+fn Timing.mixing_minutes(self) -> Int fails TimingProblem {
+  entry = Entry { text: @mixing_time, units: :us }
+  amount = entry.amount(:duration, true, max_mixing_minutes * minute, :us) catch mistake {
+    fail TimingProblem { field: :mixing_time, message: mistake.message }
+  }
+
+  amount.ceil_div(minute)
+}
+
+// Whether the routine is the one that was entered, with its mixing rounded up to a minute.
+pub spec fn Timing.states(self, routine: Routine) -> Bool {
+  week = routine.week
+  time.TimeOfDay.parse(@work_starts) is some(starts)
+    and time.TimeOfDay.parse(@work_ends) is some(ends)
+    and (week.starts, week.ends) == (starts.hour * 60 + starts.minute, ends.hour * 60 + ends.minute)
+    and week.days == @working_days
+    and routine.is_hose_unattended == @is_hose_unattended
+    and @pump_flow.typed(:flow) == routine.pump_flow
+    and unit_of(:duration, :us).read(@mixing_time) is some(mixing)
+    and (routine.mixing - 1) * minute < mixing <= routine.mixing * minute
+}
+
+// This is none while there's no start date.
+pub fn Timing.request(self, units: Units) -> Request? fails TimingProblem {
+  claim (succeeds and result is none) == @start_date.is_blank()
+  claim if succeeds and result is some(request) {
+    time.Date.parse(@start_date)?.day_number() == request.start_day
+      and (request.last_day is none) == @reopen_by.is_blank()
+      and (@reopen_by.is_blank() or time.Date.parse(@reopen_by)?.day_number() == request.last_day)
+      and @states(request.routine)
+  }
+
+  start_day = try read_day(:start_date, @start_date)
+  starts = read_clock(:work_starts, @work_starts)
+  routine = Routine {
+    week: Week { days: @days_of_work(), starts, ends: @end_of_work() },
+    pump_flow: @flow(units),
+    mixing: @mixing_minutes(),
+    is_hose_unattended: @is_hose_unattended,
+  }
+
+  Request { start_day, last_day: read_day(:reopen_by, @reopen_by), routine }
+}
+
+fn Timing.check(self, field: TimingField, units: Units) fails TimingProblem {
+  match field {
+    :start_date => _ = read_day(field, @start_date)
+    :reopen_by => _ = read_day(field, @reopen_by)
+    :pump_flow => _ = @flow(units)
+    :mixing_time => _ = @mixing_minutes()
+    :work_starts => _ = read_clock(field, @work_starts)
+    :work_ends => _ = @end_of_work()
+    :working_days => _ = @days_of_work()
+  }
+}
+
+pub fn Timing.problems(self, units: Units) -> List<TimingProblem> {
+  // A timetable is never withheld without a reason.
+  claim result.is_empty() == (@request(units) succeeds)
+
+  var problems = List<TimingProblem>()
+  if @start_date.is_blank() { return problems }
+
+  for field in TimingField.all {
+    @check(field, units) catch problem { problems.push(problem) }
+  }
+
+  problems
 }

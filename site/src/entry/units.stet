@@ -10,10 +10,13 @@ pub table Units | label: Str       | tape_mark: Int | bag: Int | weight_symbol: 
 
 pub Units is Json
 
-pub type Quantity = distance | drop | level | flow | price
+pub type Quantity = distance | drop | level | flow | price | duration
 
 // `size` is one of these in the units of the rules.
 pub data Unit { symbol: Text, size: Int }
+
+// A duration is read in millionths of a minute, so that six decimals of an hour lose nothing.
+pub const minute = 1_000_000
 
 const gallon_a_minute = gallon / nanoliter
 const liter_a_minute = liter / nanoliter
@@ -29,6 +32,7 @@ pub table unit_of(quantity: Quantity, units: Units) -> Unit {
   :flow     | :metric => Unit { symbol: "L/min", size: liter_a_minute }
   :price    | :us     => Unit { symbol: "$/1,000 gal", size: dollar }
   :price    | :metric => Unit { symbol: "$/m³", size: dollar_a_cubic_meter }
+  :duration | _       => Unit { symbol: "hours", size: 60 * minute }
 }
 
 type Number = Decimal(6)

@@ -22,6 +22,7 @@ pub view TimingInput(field: TimingField, unit: Str = "", hint: Str = "", ...inpu
       <input
         id={field.name}
         autocomplete="off"
+        aria-invalid={worksheet.timing_problem_with(field) is not none}
         aria-describedby="unit-{field.name} note-{field.name}"
         value={worksheet.current.timing.text(field, worksheet.current.units)}
         on.input={worksheet.enter_timing(field, value)}
@@ -29,7 +30,7 @@ pub view TimingInput(field: TimingField, unit: Str = "", hint: Str = "", ...inpu
       />
       if not unit.is_empty() { <span id="unit-{field.name}">{unit}</span> }
     </div>
-    <Note name={field.name} problem={none} hint={hint}/>
+    <Note name={field.name} problem={worksheet.timing_problem_with(field)} hint={hint}/>
   </div>
 }
 

@@ -3,17 +3,19 @@ import ../entry/timing { TimingField }
 import ../entry/units { unit_of }
 import ../worksheet
 import ./dates { weekday_names }
-import ./inputs { TimingInput }
+import ./inputs { Note, TimingInput }
 
 pub view TimingQuestions() {
-  <DateInput field={:start_date} hint="Leave it blank for no timetable"/>
+  units = worksheet.current.units
+
+  <DateInput field={:start_date} hint="Blank for no timetable"/>
   <DateInput field={:reopen_by} hint="This may stay blank"/>
+  <AmountInput field={:pump_flow} unit={unit_of(:flow, units).symbol} hint="For pumping out"/>
   <AmountInput
-    field={:pump_flow}
-    unit={unit_of(:flow, worksheet.current.units).symbol}
-    hint="Of the pump that drains it"
+    field={:mixing_time}
+    unit={unit_of(:duration, units).symbol}
+    hint="After each refill"
   />
-  <AmountInput field={:mixing_time} unit="hours" hint="After each refill"/>
   <TimeInput field={:work_starts}/>
   <TimeInput field={:work_ends}/>
   <WorkingDays/>
@@ -42,7 +44,7 @@ view AmountInput(field: TimingField, unit: Str, hint: Str) {
 view WorkingDays() {
   field = TimingField.working_days
 
-  <fieldset id={field.name} tabindex="-1">
+  <fieldset id={field.name} tabindex="-1" aria-describedby="note-{field.name}">
     <legend>{field.label}</legend>
     <div class="days">
       for day, name in weekday_names key day {
@@ -57,5 +59,6 @@ view WorkingDays() {
         </label>
       }
     </div>
+    <Note name={field.name} problem={worksheet.timing_problem_with(field)}/>
   </fieldset>
 }

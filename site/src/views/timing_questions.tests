@@ -75,3 +75,21 @@ test "the pump's flow is converted like the refill's" {
   tab.click("Feet, gallons")
   expect tab.value("Pump flow") == "26.417" and tab.value("Mixing time") == "24"
 }
+
+test "a bad entry is marked, but only while there's a start date" {
+  tab = open_tab("/")
+  tab.type("Pump flow", "abc")
+  for name in weekday_names[..5] { tab.click(name) }
+  expect tab.count(css("small.danger")) == 0
+  tab.type("Start date", "2027-05-03")
+  expect tab.texts(css("small.danger")) == ["Enter a number.", "Choose at least one."]
+  expect tab.attribute("Pump flow", "aria-invalid") == "true"
+}
+
+test "a date that doesn't exist counts as blank, with a notice that names it" {
+  tab = open_tab("/")
+  tab.focus("Reopen by")
+  for key in ["0", "6", "3", "1", "2", "0", "2", "7"] { tab.press(key) }
+  tab.focus("Pump flow")
+  expect tab.value("Reopen by") == "" and tab.screen().contains("Reopen by: ")
+}
