@@ -95,6 +95,19 @@ test "a form that was saved with no wing depth opens with the same plan" {
   expect tab.is_visible("This pool is an example")
 }
 
+test "a form that was saved before the timetable has none, and the example's entries for one" {
+  tab = open_tab("/")
+  tab.store(:local, "pool-worksheet", ell_with_no_wing_depth.join("").replace(`"ell"`, `"oval"`))
+  tab.reload()
+  expect tab.texts(css(".holds b")) == ["58,362 gal"]
+  tab.click("Rectangle")
+  expect tab.texts(css(".instruction"))
+    == ["Lower the water 24 in for drains 1–3, and 11 in for drain 4."]
+  expect tab.count(css("#reopening")) == 0 and tab.is_disabled("Reset")
+  tab.type("Start date", "2027-05-03")
+  expect tab.is_visible("The pool reopens Mon 17 May 2027 at 8:00")
+}
+
 test "damaged storage gives way to the example" {
   tab = open_tab("/")
   tab.type("Width", "15")

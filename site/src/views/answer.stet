@@ -1,9 +1,11 @@
 // The plan, or else what's holding it up.
 import ../entry/form { Estimate }
+import ../entry/outcome { Outcome }
 import ../rules/plan { Style }
 import ../worksheet
 import ./cautions { BareFloorWarning, Cautions }
 import ./charts { Charts }
+import ./reopening { Reopening }
 import ./scenery { Duck }
 import ./schedule { Schedule }
 import ./sharing { Sharing }
@@ -44,9 +46,11 @@ pub view JumpToAnswer() {
 
 view Results(estimate: Estimate) {
   live has_drains = not estimate.plan.drops.is_empty()
+  live outcome = Outcome(estimate, worksheet.current.timing)
 
   <Summary estimate={estimate}/>
   <BareFloorWarning estimate={estimate}/>
+  <Reopening plan={estimate.plan} outcome={@outcome}/>
   <Walkthrough estimate={estimate}/>
   if @has_drains { <Totals estimate={estimate}/> }
   <Charts plan={estimate.plan}/>
