@@ -9,6 +9,7 @@ import ./reopening { Reopening }
 import ./scenery { Duck }
 import ./schedule { Schedule }
 import ./sharing { Sharing }
+import ./steps { Steps }
 import ./totals { Totals }
 import ./walkthrough { Walkthrough }
 import ./wording
@@ -56,6 +57,7 @@ view Results(estimate: Estimate) {
   <Charts plan={estimate.plan}/>
   if @has_drains {
     <Schedule estimate={estimate}/>
+    if @outcome is :closed(closure) { <Steps estimate={estimate} closure={closure}/> }
     <Cautions/>
   }
 }

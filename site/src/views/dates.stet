@@ -24,8 +24,9 @@ pub fn full_date(day: Int) -> Text {
   "{short_date(day)} {date_in_cycle(day).year + 400 * day.floor_div(days_in_400_years)}"
 }
 
-pub fn clock(minute: Int) -> Text {
+fn clock(minute: Int) -> Text {
   "{clock_time(minute) / 60}:{(clock_time(minute) % 60).zero_pad(2)}"
 }
 
+pub fn short_time(minute: Int) -> Text { "{short_date(day_of(minute))}, {clock(minute)}" }
 pub fn full_time(minute: Int) -> Text { "{full_date(day_of(minute))} at {clock(minute)}" }

@@ -5,3 +5,4 @@ dl { display: grid; grid-template-columns: repeat(auto-fit, minmax(11rem, 1fr));
 dt { color: var(--primary-text); font-weight: 600 }
 dd { margin: 0; color: var(--muted-foreground) }
 dt + dd { color: var(--foreground); font-size: 1.25rem; font-weight: 700 }
+section > button { justify-self: start }

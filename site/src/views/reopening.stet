@@ -48,5 +48,11 @@ view Overview(plan: Plan, closure: Closure) {
         <div><dt>{fact.label}</dt><dd>{fact.value}</dd><dd>{fact.detail}</dd></div>
       }
     </dl>
+    <button class="link screen-only" on.click={jump_to_steps()}>"See each step ↓"</button>
   </section>
+}
+
+fn jump_to_steps() {
+  Window.focus("steps")
+  Window.scroll_to("steps")
 }

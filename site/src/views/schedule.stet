@@ -4,7 +4,6 @@ import extra/data_table
 import ../entry/form { Estimate }
 import ../entry/units { dollars, hours }
 import ../rules/dilution { Reading }
-import ../rules/plan { Plan }
 import ../rules/supplies { salt_lost, salt_to_add }
 import ./wording
 
@@ -59,9 +58,9 @@ fn figures(field: Str, label: Str, width: data_table.Width) -> data_table.Column
 
 fn rows(estimate: Estimate) -> List<Row> {
   plan = estimate.plan
-  calcium = forecasts(plan, plan.job.calcium)
-  stabilizer = forecasts(plan, plan.job.stabilizer)
-  salt = estimate.salt.map(reading => forecasts(plan, reading))
+  calcium = wording.forecasts(plan, plan.job.calcium)
+  stabilizer = wording.forecasts(plan, plan.job.stabilizer)
+  salt = estimate.salt.map(reading => wording.forecasts(plan, reading))
 
   List.filled_by(plan.drops.size, index => {
     water = plan.job.pool.water_drained(plan.drops[index])
@@ -76,10 +75,6 @@ fn rows(estimate: Estimate) -> List<Row> {
       salt: if salt is some(levels) { levels[index] } else { "" },
     }
   })
-}
-
-fn forecasts(plan: Plan, reading: Reading) -> List<Text> {
-  plan.levels(reading)[1..].map(level => wording.forecast(level, reading))
 }
 
 fn salt_advice(estimate: Estimate, salt: Reading) -> Text {

@@ -1,14 +1,20 @@
 // The sentences that describe a timetable, on the page and in the copy.
+import fields
+import ../entry/form { Estimate }
 import ../entry/outcome { Closure, Deadline }
 import ../entry/units { hours }
 import ../rules/plan { Plan }
+import ../rules/supplies { salt_to_add }
 import ../rules/timetable { Timetable, max_days_closed }
-import ../rules/week { day_of }
-import ./dates { full_date, full_time, short_date }
+import ../rules/week { Step, day_of }
+import ./dates { full_date, full_time, short_date, short_time }
 import ./wording
 
 pub const too_long = "The pool would be closed for more than {max_days_closed} days."
 pub const refusal = "The timetable needs a little more"
+
+pub const caveat =
+  "These times are estimates. Stop the pump at the waterline, and not by the clock."
 
 pub fn reopening(plan: Plan, timetable: Timetable) -> Text {
   misses = wording.missed_targets(plan).map(mineral => {
@@ -50,4 +56,54 @@ pub fn facts(closure: Closure) -> List<Fact> {
   }
 
   found
+}
+
+pub table Chore | label: Str {
+  pump          | "Pump out"
+  refill        | "Refill"
+  mix           | "Mix"
+  check         | "Test"
+}
+
+// A test takes no time, so it has no end.
+pub data ChoreText { start: Text, end: Text?, detail: Text, reminder: Text? }
+
+// One drain's row of the timetable, with a text for each Chore in turn.
+pub data DrainText { name: Text, chores: List<ChoreText> }
+
+pub ChoreText is fields.Fields
+pub DrainText is fields.Fields
+
+pub fn drains(estimate: Estimate, closure: Closure) -> List<DrainText> {
+  (plan, rounds) = (estimate.plan, closure.timetable.rounds)
+  calcium = wording.forecasts(plan, plan.job.calcium)
+  stabilizer = wording.forecasts(plan, plan.job.stabilizer)
+
+  List.filled_by(rounds.size, index => {
+    round = rounds[index]
+    levels = "Expect calcium {calcium[index]} and stabilizer {stabilizer[index]} ppm"
+    DrainText {
+      name: "Drain {index + 1}",
+      chores: [
+        step_text(round.pump, none),
+        step_text(round.refill, if closure.routine.needs_timer(round) { timer } else { none }),
+        step_text(round.mix, if index + 1 == rounds.size { salt(estimate) } else { none }),
+        ChoreText { start: short_time(round.tested), end: none, detail: levels, reminder: none },
+      ],
+    }
+  })
+}
+
+const timer = "It fills outside working hours, so the hose needs a timer"
+
+fn step_text(step: Step, reminder: Text?) -> ChoreText {
+  pauses = if step.end - step.start > step.minutes { " in working hours" } else { "" }
+  detail = "Runs {hours(step.minutes)}{pauses}"
+  ChoreText { start: short_time(step.start), end: short_time(step.end), detail, reminder }
+}
+
+fn salt(estimate: Estimate) -> Text? {
+  needed = salt_to_add(estimate.plan, try estimate.salt)
+  if estimate.units.rounded_weight(needed) == 0 { return none }
+  "Add {estimate.units.weight(needed)} of salt as it starts"
 }

@@ -139,6 +139,11 @@ pub fn exact(level: Level) -> Text { unit_of(:level, :us).number(level, places: 
 
 pub fn forecast(level: Level, reading: Reading) -> Text { exact(rounded_for_show(level, reading)) }
 
+// The level after each refill.
+pub fn forecasts(plan: Plan, reading: Reading) -> List<Text> {
+  plan.levels(reading)[1..].map(level => forecast(level, reading))
+}
+
 // A forecast is rounded up to a whole ppm, but never to the other side of its target.
 fn rounded_for_show(level: Level, reading: Reading) -> Level {
   claim level <= result < level + ppm
