@@ -41,6 +41,23 @@ test "the largest pool, price and levels can all be shown" {
   expect not tab.overflows_horizontally(css("html"))
 }
 
+test "the longest timetables can be shown" {
+  set_time_limit(120s)
+  tab = open_tab("/")
+  for (label, text) in [
+    ("Deepest safe drain", "2"), ("Mixing time", "144"), ("Start date", "2027-05-03"),
+    ("Reopen by", "2028-12-31"),
+  ] {
+    tab.type(label, text)
+  }
+
+  // Each of the 50 drains takes a week.
+  expect tab.texts(css("#reopening dt + dd"))[0] == "351 days"
+  expect tab.count(css("#steps .chore")) == 200
+  tab.type("Refill flow", "0.000001")
+  expect tab.is_visible("The pool would be closed for more than 366 days.")
+}
+
 test "two tabs that take turns keep each other's entries" {
   (first, second) = (open_tab("/"), open_tab("/"))
   first.type("Width", "15")

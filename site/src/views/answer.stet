@@ -49,7 +49,7 @@ view Results(estimate: Estimate) {
   live has_drains = not estimate.plan.drops.is_empty()
   live outcome = Outcome(estimate, worksheet.current.timing)
 
-  <Summary estimate={estimate}/>
+  <Summary estimate={estimate} outcome={@outcome}/>
   <BareFloorWarning estimate={estimate}/>
   <Reopening plan={estimate.plan} outcome={@outcome}/>
   <Walkthrough estimate={estimate}/>
@@ -62,14 +62,14 @@ view Results(estimate: Estimate) {
   }
 }
 
-view Summary(estimate: Estimate) {
+view Summary(estimate: Estimate, outcome: Outcome) {
   <div class="topline">
     if worksheet.is_example {
       <p>"This pool is an example"</p>
     } else {
       <p>"The plan for your {estimate.units.volume(estimate.plan.job.pool.volume())}"</p>
     }
-    <Sharing estimate={estimate}/>
+    <Sharing estimate={estimate} outcome={outcome}/>
   </div>
   <header>
     <div class="summary" role="status">

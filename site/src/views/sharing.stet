@@ -2,14 +2,16 @@
 import icons { Icon }
 import widgets/toasts
 import ../entry/form { Estimate }
+import ../entry/outcome { Closure, Outcome }
 import ../entry/units { dollars, hours }
 import ../rules/job { Mineral }
 import ../rules/supplies { salt_to_add, total_water }
+import ./timetable_wording { Chore }
 import ./wording
 
-pub view Sharing(estimate: Estimate) {
+pub view Sharing(estimate: Estimate, outcome: Outcome) {
   <div class="row screen-only">
-    <button class="ghost small" on.click={copy_text(plain_text(estimate))}>
+    <button class="ghost small" on.click={copy_text(whole_text(estimate, outcome))}>
       <Icon name={icons.clipboard}/>"Copy plan"
     </button>
     <button class="ghost small" on.click={Window.print()}>
@@ -26,6 +28,20 @@ action copy_text(text: Text) {
   } else {
     toasts.show("This browser wouldn't copy it.", kind: :error)
   }
+}
+
+fn whole_text(estimate: Estimate, outcome: Outcome) -> Text {
+  timetable = match outcome {
+    :no_drains | :no_start => return plain_text(estimate)
+    :refused(problems) => {
+      reasons = problems.map(problem => "{problem.field.label}: {problem.message}")
+      "{timetable_wording.refusal}.\n{reasons.join("\n")}"
+    }
+    :too_long => timetable_wording.too_long
+    :closed(closure) => timetable_text(estimate, closure)
+  }
+
+  "{plain_text(estimate)}\n\n{timetable}"
 }
 
 fn plain_text(estimate: Estimate) -> Text {
@@ -49,5 +65,26 @@ fn plain_text(estimate: Estimate) -> Text {
   }
 
   if wording.bare_floor(plan, units) is some(warning) { lines.push(warning) }
+  lines.join("\n")
+}
+
+fn timetable_text(estimate: Estimate, closure: Closure) -> Text {
+  var lines: List<Text> = ["{timetable_wording.reopening(estimate.plan, closure.timetable)}."]
+  if closure.deadline is some(deadline) { lines.push(timetable_wording.verdict(deadline)) }
+  for fact in timetable_wording.facts(closure) {
+    lines.push("{fact.label}: {fact.value}, {fact.detail}")
+  }
+
+  for drain in timetable_wording.drains(estimate, closure) {
+    lines.push("\n{drain.name}")
+    for chore in Chore.all {
+      words = drain.chores[Int(chore)]
+      end = words.end.map(text => " to {text}") else ""
+      reminder = words.reminder.map(text => " {text}.") else ""
+      lines.push("{chore.label}: {words.start}{end}. {words.detail}.{reminder}")
+    }
+  }
+
+  lines.push("\n{timetable_wording.caveat}")
   lines.join("\n")
 }

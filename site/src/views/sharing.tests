@@ -1,8 +1,9 @@
-import test_tabs { css, open_tab }
+import test_tabs { BrowserTab, css, open_tab }
 import ../entry/field { Field }
 import ../entry/form { Form, OutlineChoice }
 import ../entry/units { Units }
 import ../rules/measures { liter, ppm }
+import ./started { open_started }
 
 with test_tabs
 
@@ -132,4 +133,98 @@ test "a printout has the plan, and no controls" {
   tab.set_printing(true)
   expect not controls.any(control => tab.is_visible(control))
   expect tab.is_visible(css(".scene")) and tab.is_visible("Drain by drain")
+}
+
+// The copy in two parts, which are the plan and what follows it.
+fn copy_parts(tab: BrowserTab) -> (Text, Text) {
+  tab.click("Copy plan")
+  copied = tab.copied() else ""
+  (plan, rest) = copied.cut_text("\n\n")
+  (plan, rest else "")
+}
+
+test "the copied plan has the whole timetable" {
+  expect copy_parts(open_started([("Reopen by", "2027-05-28")])).1 == """
+    The pool reopens Mon 17 May 2027 at 8:00.
+    It reopens in time for Fri 28 May 2027.
+    Closed for: 15 days, from Mon 3 May 2027
+    Longest below full: 46 h 26 min, while groundwater can lift the pool
+    Latest start: Fri 14 May 2027, to reopen by Fri 28 May
+
+    Drain 1
+    Pump out: Mon 3 May, 8:00 to Mon 3 May, 16:59. Runs 8 h 59 min.
+    Refill: Mon 3 May, 16:59 to Tue 4 May, 15:26. Runs 22 h 27 min.
+    Mix: Tue 4 May, 15:26 to Wed 5 May, 15:26. Runs 24 h.
+    Test: Wed 5 May, 15:26. Expect calcium 674 and stabilizer 103 ppm.
+
+    Drain 2
+    Pump out: Wed 5 May, 15:26 to Thu 6 May, 15:25. Runs 8 h 59 min in working hours.
+    Refill: Thu 6 May, 15:25 to Fri 7 May, 13:52. Runs 22 h 27 min.
+    Mix: Fri 7 May, 13:52 to Sat 8 May, 13:52. Runs 24 h.
+    Test: Mon 10 May, 8:00. Expect calcium 496 and stabilizer 66 ppm.
+
+    Drain 3
+    Pump out: Mon 10 May, 8:00 to Mon 10 May, 16:59. Runs 8 h 59 min.
+    Refill: Mon 10 May, 16:59 to Tue 11 May, 15:26. Runs 22 h 27 min.
+    Mix: Tue 11 May, 15:26 to Wed 12 May, 15:26. Runs 24 h.
+    Test: Wed 12 May, 15:26. Expect calcium 383 and stabilizer 43 ppm.
+
+    Drain 4
+    Pump out: Wed 12 May, 15:26 to Thu 13 May, 10:33. Runs 4 h 7 min in working hours.
+    Refill: Thu 13 May, 10:33 to Thu 13 May, 20:51. Runs 10 h 18 min. It fills outside working hours, so the hose needs a timer.
+    Mix: Fri 14 May, 8:00 to Sat 15 May, 8:00. Runs 24 h. Add 1,464 lb of salt as it starts.
+    Test: Mon 17 May, 8:00. Expect calcium 349 and stabilizer 36 ppm.
+
+    These times are estimates. Stop the pump at the waterline, and not by the clock.
+    """
+}
+
+test "the copied timetable warns of a missed target and a missed date" {
+  tab = open_started([("Calcium in tap water", "400"), ("Reopen by", "2027-05-11")])
+  expect copy_parts(tab).1.starts_with(
+    "The pool reopens Wed 12 May 2027 at 8:00, but calcium is still over its target.\nIt won't reopen by Tue 11 May 2027.\n"
+  )
+}
+
+test "the copy says why it has no timetable" {
+  tab = open_started([("Pump flow", "0.5")])
+  expect copy_parts(tab).1 == "The pool would be closed for more than 366 days."
+  tab.type("Pump flow", "abc")
+  tab.type("Mixing time", "169")
+  expect copy_parts(tab).1 == """
+    The timetable needs a little more.
+    Pump flow: Enter a number.
+    Mixing time: Enter at most 168 hours.
+    """
+}
+
+test "nothing in the timetable's section changes the plan or its warnings" {
+  set_time_limit(120s)
+  tab = open_tab("/")
+  tab.type("Deepest safe drain", "42")
+  tab.type("Calcium in tap water", "400")
+  shown = css(".summary, .answer > .alert, .totals, section:not(#steps) tbody")
+  (page, copied) = (tab.texts(shown), copy_parts(tab).0)
+  expect page.size == 5
+  for (label, text) in [
+    ("Start date", "2027-05-03"), ("Reopen by", "2027-05-04"), ("Mixing time", "168"),
+    ("Pump flow", "0.001"), ("Pump flow", ""), ("Work ends", "01:00"),
+  ] {
+    tab.type(label, text)
+    expect (tab.texts(shown), copy_parts(tab).0) == (page, copied)
+  }
+}
+
+test "a printout has the timetable, and no offer of one" {
+  tab = open_tab("/")
+  expect tab.is_visible(css("#timetable-offer"))
+  tab.set_printing(true)
+  expect not tab.is_visible(css("#timetable-offer"))
+  tab.set_printing(false)
+  tab.type("Start date", "2027-05-03")
+  expect tab.is_visible("See each step ↓")
+  tab.set_printing(true)
+  expect tab.is_visible("The pool reopens Mon 17 May 2027 at 8:00")
+  expect tab.is_visible("Add 1,464 lb of salt as it starts")
+    and not tab.is_visible("See each step ↓")
 }
