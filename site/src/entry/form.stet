@@ -338,3 +338,10 @@ pub fn Form.problems(self) -> List<Problem> {
 
   problems
 }
+
+// Nothing in the timetable's section changes the plan, or takes it away.
+pub proof fn timing_leaves_the_plan_alone(form: Form, timing: Timing) {
+  spec retimed = Form { ..form, timing }
+  claim (retimed.estimate() succeeds) == (form.estimate() succeeds)
+  claim if form.estimate() returns estimate { retimed.estimate() == estimate }
+}

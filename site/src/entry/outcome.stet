@@ -13,6 +13,7 @@ pub fn Outcome.new(estimate: Estimate, timing: Timing) -> Outcome {
   spec has_drains = not estimate.plan.drops.is_empty()
   claim (result is :no_drains) == not has_drains
   claim (result is :no_start) == (has_drains and timing.start_date.is_blank())
+  claim (result is :refused(_)) == (has_drains and timing.request(estimate.units) fails)
   claim if result is :refused(problems) {
     not problems.is_empty() and problems == timing.problems(estimate.units)
   }
@@ -33,18 +34,17 @@ pub fn Outcome.new(estimate: Estimate, timing: Timing) -> Outcome {
 fn for_request(estimate: Estimate, request: Request) -> Outcome {
   require not estimate.plan.drops.is_empty()
   spec asked = request.routine.work_for(estimate.plan, estimate.tap)
-  spec laid_out = asked.lay_out(request.start_day)
   claim match result {
-    :closed(closure) => closure.timetable == laid_out
+    :closed(closure) => asked.is_laid_out(request.start_day, closure.timetable.rounds)
+      and closure.timetable.days_closed() <= max_days_closed
       and closure.routine == request.routine
       and closure.deadline?.last_day == request.last_day
-      and laid_out.days_closed() <= max_days_closed
-    :too_long => laid_out.days_closed() > max_days_closed
+    :too_long => asked.takes_too_long(request.start_day)
     else => false
   }
 
   claim if result is :closed(closure) and closure.deadline is some(deadline) {
-    deadline.is_met == (day_of(laid_out.reopening()) <= deadline.last_day)
+    deadline.is_met == (day_of(closure.timetable.reopening()) <= deadline.last_day)
       and deadline.latest_start == asked.latest_start(deadline.last_day)
   }
 
@@ -52,7 +52,7 @@ fn for_request(estimate: Estimate, request: Request) -> Outcome {
   timetable = work.timetable(request.start_day) else return :too_long
   deadline = request.last_day.map(last_day => Deadline {
     last_day,
-    is_met: work.reopens_by(request.start_day, last_day),
+    is_met: timetable.reopens_by(last_day),
     latest_start: work.latest_start(last_day),
   })
 

@@ -159,8 +159,25 @@ pub spec fn Timing.states(self, routine: Routine) -> Bool {
     and (routine.mixing - 1) * minute < mixing <= routine.mixing * minute
 }
 
+pub spec fn Timing.is_sound(self) -> Bool {
+  time.Date.parse(@start_date) is not none
+    and (@reopen_by.is_blank() or time.Date.parse(@reopen_by) is not none)
+    and not @pump_flow.text.is_blank()
+    and @pump_flow.typed(:flow) is some(flow)
+    and 0 < flow <= max_flow
+    and not @mixing_time.is_blank()
+    and unit_of(:duration, :us).read(@mixing_time) is some(mixing)
+    and 0 <= mixing <= 168 * 60 * minute
+    and time.TimeOfDay.parse(@work_starts) is some(starts)
+    and time.TimeOfDay.parse(@work_ends) is some(ends)
+    and (starts.hour, starts.minute) < (ends.hour, ends.minute)
+    and @working_days.has(true)
+}
+
 // This is none while there's no start date.
 pub fn Timing.request(self, units: Units) -> Request? fails TimingProblem {
+  claim succeeds == (@start_date.is_blank() or @is_sound())
+  claim never panics
   claim (succeeds and result is none) == @start_date.is_blank()
   claim if succeeds and result is some(request) {
     time.Date.parse(@start_date)?.day_number() == request.start_day
