@@ -95,6 +95,8 @@ pub fn Work.lay_out(self, start_day: Int) -> Timetable {
   var rounds = List<Round>(), ready = start_day * minutes_a_day
   for done, lengths in @drains {
     invariant rounds.size == done and ready == ready_for(done, start_day, rounds)
+
+    // The drains so far follow the rules.
     invariant every index, round in rounds {
       @routine.is_followed(ready_for(index, start_day, rounds), @drains[index], round)
     }
@@ -237,10 +239,11 @@ proof fn endless_is_too_long(work: Work, start_day: Int, timetable: Timetable, i
   require work.routine.is_endless(work.drains[index])
   claim timetable.days_closed() > max_days_closed
 
-  round = timetable.rounds[index]
+  // The pool closes no later than this drain, and reopens no sooner.
   in_order(work, start_day, timetable.rounds, 0, index)
   in_order(work, start_day, timetable.rounds, index, timetable.rounds.size - 1)
-  week = work.routine.week
+
+  (week, round) = (work.routine.week, timetable.rounds[index])
   if round.pump.minutes > max_days_closed * (week.ends - week.starts) {
     needs_more_days(week, round.pump, max_days_closed)
   } else if not work.routine.is_hose_unattended {

@@ -73,9 +73,7 @@ fn Week.first_run(self, ready: Int) -> Int {
   claim every earlier in ready..result { not @can_run(earlier) }
 
   day = @first_working_day(day_of(ready) + if clock_time(ready) < @ends { 0 } else { 1 })
-  prove every earlier in ready..day * minutes_a_day { not @can_run(earlier) } by {
-    prove day_of(earlier) == day_of(ready) or not @works_on(day_of(earlier))
-  }
+  prove every earlier in ready..day * minutes_a_day { not @can_run(earlier) }
 
   max(ready, day * minutes_a_day + @starts)
 }
@@ -98,7 +96,6 @@ pub fn Week.attend(self, ready: Int, minutes: Int) -> Step {
   var end = start, left = minutes
   while left > 0 {
     invariant start <= end and left >= 0 and @running_time(start, end) == minutes - left
-    invariant end == start or @can_run(end - 1)
 
     resumed = @first_run(end)
     stint = min(left, @ends - clock_time(resumed))
@@ -113,8 +110,6 @@ proof fn running_times_add_up(week: Week, from: Int, middle: Int, to: Int) {
   require from <= middle <= to
   claim week.running_time(from, to)
     == week.running_time(from, middle) + week.running_time(middle, to)
-
-  range_list_join(from, middle, to)
 }
 
 proof fn pause_then_run(week: Week, start: Int, paused: Int, resumed: Int, end: Int) {
@@ -123,7 +118,6 @@ proof fn pause_then_run(week: Week, start: Int, paused: Int, resumed: Int, end: 
   require every minute in resumed..end { week.can_run(minute) }
   claim week.running_time(start, end) == week.running_time(start, paused) + end - resumed
 
-  running_times_add_up(week, start, paused, end)
   running_times_add_up(week, paused, resumed, end)
 }
 
@@ -133,10 +127,9 @@ pub proof fn later_ends_later(week: Week, ready: Int, step: Step, later: Int, de
   require ready <= later and step.minutes == delayed.minutes
   claim step.start <= delayed.start and step.end <= delayed.end
 
+  // Otherwise the first step would run for all of the delayed one's time, and a minute more.
   if delayed.end < step.end {
-    running_times_add_up(week, step.start, delayed.start, step.end)
     running_times_add_up(week, delayed.start, delayed.end, step.end)
-    running_times_add_up(week, delayed.end, step.end - 1, step.end)
   }
 }
 
