@@ -7,7 +7,8 @@ what the tap water contains.
 Type your pool's measurements, your deepest safe drain, and your readings and targets over the
 example's, in feet and gallons or in meters and liters. The page says which reading governs, draws
 each waterline in a cross-section, and gives the refill hours, the water's cost and the salt to put
-back. Press Play to watch the plan, and copy or print it. Your entries stay in your browser.
+back. Give it a start date, and it adds a timetable and the day that the pool reopens. Press Play to
+watch the plan, and copy or print it. Your entries stay in your browser.
 
 It's written in Stet, whose pages are experimental. It has only been tried in Chromium.
 
@@ -15,6 +16,13 @@ It's written in Stet, whose pages are experimental. It has only been tried in Ch
     stet test           # needs Chromium too
     stet prove
     stet release        # writes the site to site/dist
+
+## Open questions
+
+- **With no mixing time, should drains that follow at once count as one stretch below full?** The
+  pool is then full for just an instant between them. For now, each drain is a stretch of its own.
+- **Should "Circulate for a day", under "Before you start", follow the mixing time?** For now it
+  doesn't, since the timetable's entries may not change the warnings.
 
 ## Rules and limits
 
@@ -60,13 +68,14 @@ It's written in Stet, whose pages are experimental. It has only been tried in Ch
   today's, so the latest start may be in the past.
 - **The pool reopens at the last test.** The days closed count that day and the day of the first
   pumping. If there would be more than 366, the page says just that. If calcium or stabilizer ends
-  over its target, the reopening says so.
-- **The water is below full from the start of a pumping to the end of its refill.** Each drain is a
-  stretch of its own, even if no mixing time lets the next begin in the minute that the pool is full.
+  over its target, the reopening says so. Salt that ends over its own is left to the advice on salt.
+- **The water is below full from the start of a pumping to the end of its refill.**
 - **"Reopen by" is met at any time on that day.** One that's before the start date is missed, and
   isn't a bad entry. Met or not, the page gives the latest working day to start on.
 - **A bad entry in this section takes away the timetable alone,** and its reason is copied and printed
   in its place. Nothing here changes the drains, the totals or the warnings.
+- **A date that's half typed or doesn't exist counts as blank,** since that's all the browser tells
+  the page. A notice names its field.
 - **Undo treats each working day as a choice of its own.** A form that was saved before there was a
   timetable opens with the example's entries for it.
 
@@ -80,8 +89,9 @@ at the number that's read from each field, and stop at the numbers that are hand
   the floor doesn't fit the pool, or the limit leaves no water in the main part. Then, and only
   then, it gets a reason (entry/form.stet).
 - **Changing units keeps what each number means,** and text that couldn't be read is read in the new
-  units. **Undoing a reset** keeps each entry and choice that differs from the example's by then, and
-  brings back the rest (entry/form.stet).
+  units. **Undoing a reset** keeps each entry and choice that differs from the example's by then,
+  and brings back the rest (entry/form.stet). The timetable's entries all come back if none has been
+  changed since. That they're kept or brought back one by one is only tested.
 - **A form only counts as the example if it has all of the example's numbers and choices,** and the
   example still counts in other units (entry/form.stet).
 - **A plan is a whole number of drains, and none is deeper than the limit** or empties the pool. None
@@ -123,6 +133,22 @@ at the number that's read from each field, and stop at the numbers that are hand
   refill or with no drains. The salt that's lost is the fewest that bring it back to today's level.
 - **There's advice on salt for today just if a saltwater pool needs no drain** (views/wording.stet).
   Its words are only tested.
+- **Nothing in the timetable's section changes the plan or takes it away** (entry/form.stet). The
+  totals and the warnings are made from the plan alone, which is only tested.
+- **The timetable is for what was entered, and for the plan's own drains** (entry/timing.stet and
+  entry/outcome.stet). Given drains and a start date, it's replaced by a reason just if an entry is
+  bad, and by a word on its length just if the pool would be closed for more than 366 days. That a
+  reason names the right entry is only tested, and so is counting the days.
+- **Nothing that needs the caretaker falls outside working hours.** The pump, and a hose that's
+  watched, start and stop in them, and get their whole time within them. Each mix starts in them,
+  and each test is made in them. A pool that fills outside them is marked for a timer, and a watched
+  hose never is. That no other refill is marked is only tested.
+- **Every step gets just its time, rounded up to a minute, and is as early as the rules allow.**
+  None starts before the start date, or before the one before it has ended. The longest stretch
+  below full is the longest from the start of a pumping to the end of its refill.
+- **The latest start is a working day that reopens the pool in time, and no later start does.**
+  "Reopen by" is met just if the reopening is on or before that day. That the search for the latest
+  start comes to an end is only tested.
 
 ## What's only tested
 
@@ -140,13 +166,17 @@ at the number that's read from each field, and stop at the numbers that are hand
   They also check that the copy has the page's warnings, and that following the advice on salt leads
   to the level that it names, with or without drains. The wing's label is measured in a browser, to
   see that it fits a phone and hides no other.
-- Saving, and opening a form that was saved with no wing depth.
+- The calendar: which weekday and date a day is, and how dates and times are written. The timetable
+  and the latest start are also compared with a slow model that goes minute by minute. Page tests
+  read back the steps, the salt and the levels in them, and the copied and printed timetable.
+- Saving, and opening a form that was saved with no wing depth or no timetable.
 
 ## What's checked as it runs
 
 Apart from a curved pool's areas, which come from floats, it's proved that making a plan from a form
-can't panic. Those areas, the total of the water and the views' arithmetic are checked on every call,
-and panic if they're out of range. The tests try them on the largest pools.
+can't panic. Those areas, the total of the water, the timetable's sums and the views' arithmetic are
+checked on every call, and panic if they're out of range. The tests try them on the largest pools,
+the slowest flows and both ends of the calendar.
 
 ## What it takes for granted
 
@@ -160,10 +190,10 @@ can't tell what depth of drain is safe.
 
 | In site/src | What it has |
 |-|-|
-| rules/ | The geometry, the dilution and the plan, with their claims |
-| entry/ | Units, and how typed text becomes a plan or a list of problems, with its claims |
+| rules/ | The geometry, the dilution, the plan and its timetable, with their claims |
+| entry/ | Units, and how typed text becomes a plan, a timetable or a list of problems, with its claims |
 | worksheet.stet | The saved form, and what follows from it |
-| views/ | The form, the cross-section, the charts and the table |
+| views/ | The form, the cross-section, the charts, the tables and the reopening |
 
 It uses Stet's look, icons, toasts and data_table. It leaves out tabs, since the whole plan is meant
 to be read and printed together; tooltips, since a hint under its field works on a phone too; dialog,
