@@ -19,10 +19,11 @@ It's written in Stet, whose pages are experimental. It has only been tried in Ch
 
 ## Open questions
 
-- **With no mixing time, should drains that follow at once count as one stretch below full?** The
-  pool is then full for just an instant between them. For now, each drain is a stretch of its own.
-- **Should "Circulate for a day", under "Before you start", follow the mixing time?** For now it
-  doesn't, since the timetable's entries may not change the warnings.
+- **What should the plan do if a target can be reached, but its aim can't?** With 330 ppm of calcium
+  in the tap water, no drains get to an aim of 315. For now the plan goes to the target, as it would
+  with no margin, and says that the aim is out of reach. So a larger margin can give fewer drains.
+- **Should the margin give way if its extra water pushes the other reading over its target?** That
+  takes tap water that's over that target. For now the plan keeps to the aim, under the usual warning.
 
 ## Rules and limits
 
@@ -54,6 +55,20 @@ It's written in Stet, whose pages are experimental. It has only been tried in Ch
 - **A comma in "1,250" separates thousands,** in meters too. In "1,25" and "0,250" it's a decimal
   point. A number with more than six decimals is refused.
 
+### The safety margin
+
+- **It's a percent from 0 to 25,** and may have decimals. A blank means 0. A form that was saved
+  before there was a margin opens with 0.
+- **With a margin above 0, calcium or stabilizer that's over its target today has an aim.** That's its
+  target less the margin, rounded down to a whole ppm. Salt has none. Nor has a reading that's within
+  its target, even if it's retested partway through a plan. So the margin alone never calls for a drain.
+- **The plan takes each reading down to its aim,** and the aims decide which one governs. With no
+  margin it goes by the targets, which aren't rounded.
+- **An aim is out of reach if it's at or below the tap water's level, or needs more than 50 drains.**
+  That reading is then planned for, and governs, by its target. A missed aim gets no warning.
+- **The aim is named under its reading's chart, and in the copy,** whether or not it's met. The charts'
+  lines and badges, the warnings and the word on a missed target at the reopening go by the targets.
+
 ### The timetable
 
 - **It needs a start date.** Until there is one, the rest of its section is ignored, and one line on
@@ -69,7 +84,9 @@ It's written in Stet, whose pages are experimental. It has only been tried in Ch
 - **The pool reopens at the last test.** The days closed count that day and the day of the first
   pumping. If there would be more than 366, the page says just that. If calcium or stabilizer ends
   over its target, the reopening says so. Salt that ends over its own is left to the advice on salt.
-- **The water is below full from the start of a pumping to the end of its refill.**
+- **The water is below full from the start of a pumping to the end of its refill.** Each drain is a
+  stretch of its own, even with no mixing time.
+- **"Before you start" doesn't follow the mixing time.** It says to circulate until the water has mixed.
 - **"Reopen by" is met at any time on that day.** One that's before the start date is missed, and
   isn't a bad entry. Met or not, the page gives the latest working day to start on.
 - **A bad entry in this section takes away the timetable alone,** and its reason is copied and printed
