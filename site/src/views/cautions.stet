@@ -30,7 +30,7 @@ pub view Cautions() {
       </li>
       <li>
         <b>"Mix, and then test again."</b>
-        " Circulate for a day after each refill. Enter the new readings here to plan the rest."
+        " Circulate after each refill until the water has mixed, which usually takes a day. Enter the new readings here to plan the rest."
       </li>
       <li>
         <b>"Rebalance at the end."</b>

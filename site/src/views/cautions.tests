@@ -1,4 +1,5 @@
 import test_tabs { css, open_tab }
+import ./started { open_started }
 
 test "a bare floor gets a warning, going by the drains and not by the limit" with test_tabs {
   tab = open_tab("/")
@@ -31,4 +32,11 @@ test "an L's warning says which floors are uncovered, on the page and in the cop
   tab.type("Wing depth", "2")
   tab.type("Deepest safe drain", "23.5")
   expect tab.count(css(".alert.warning")) == 0
+}
+
+test "the advice on mixing is the same whatever the mixing time" with test_tabs {
+  tab = open_started([("Mixing time", each("0", "48"))])
+  expect tab.texts(css("li")).filter(advice => advice.starts_with("Mix")) == [
+    "Mix, and then test again. Circulate after each refill until the water has mixed, which usually takes a day. Enter the new readings here to plan the rest.",
+  ]
 }
