@@ -10,13 +10,13 @@ pub proof fn no_shorter_plan_works(plan: Plan, drops: [Depth]) {
   claim not plan.job.is_done_by(drops)
 
   job = plan.job
-  governing = if job.need(job.calcium).drain_count() == plan.drops.size {
-    job.calcium
+  governing = if job.need(job.goal(:calcium)).drain_count() == plan.drops.size {
+    job.goal(:calcium)
   } else {
-    job.stabilizer
+    job.goal(:stabilizer)
   }
 
-  // So few drains miss the governing target even at the limit, and shallower ones do no better.
+  // So few drains miss the governing goal even at the limit, and shallower ones do no better.
   prove job.after_deepest(governing, drops.size) > governing.target
   deepest_drains_do_most(job, governing, drops)
 }

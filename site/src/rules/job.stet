@@ -1,6 +1,6 @@
 // How many drains each reading needs.
 import ./dilution { Reading, after_each, deeper_drains_end_lower, diluted, level_after }
-import ./measures { Depth, Level }
+import ./measures { Depth, Level, Margin, one_percent, ppm }
 import ./pool { Pool }
 
 // No plan is offered that has more drains than this, since nobody would carry it out.
@@ -17,7 +17,7 @@ pub fn Mineral.other(self) -> Mineral {
 
 // `limit` is the deepest safe drain. It has to leave some water, so that every drain is partial.
 // Water that's only in a deep wing doesn't count.
-pub data Job { pool: Pool, limit: Depth, calcium: Reading, stabilizer: Reading }
+pub data Job { pool: Pool, limit: Depth, calcium: Reading, stabilizer: Reading, margin: Margin = 0 }
   where 0 < limit < pool.shape.deep and pool.volume() > 0 and pool.water_left(limit) > 0
 
 pub type DrainCount = Int where 0 <= it <= max_drains
@@ -76,17 +76,35 @@ pub fn Job.need(self, reading: Reading) -> Need {
   :too_many_drains
 }
 
-pub fn Job.drain_count(self) -> DrainCount {
-  max(@need(@calcium).drain_count(), @need(@stabilizer).drain_count())
+// The level to aim for, so that the last test has room to come out under the target.
+pub fn Job.aim(self, mineral: Mineral) -> Level? {
+  reading = @reading(mineral)
+  if @margin == 0 or reading.now <= reading.target { return none }
+
+  whole = 100 * one_percent
+  reading.target * (whole - @margin) / (whole * ppm) * ppm
 }
 
-// Whether these drains meet every target that draining can meet.
+// The reading that the drains are planned for, which has its aim in place of its target. An aim
+// that's out of reach is passed over, so that the target isn't given up along with it.
+pub fn Job.goal(self, mineral: Mineral) -> Reading {
+  reading = @reading(mineral)
+  aim = @aim(mineral) else return reading
+  aimed = Reading { ..reading, target: aim }
+  if @need(aimed) is :drains(_) { aimed } else { reading }
+}
+
+pub fn Job.drain_count(self) -> DrainCount {
+  max(@need(@goal(:calcium)).drain_count(), @need(@goal(:stabilizer)).drain_count())
+}
+
+// Whether these drains meet every goal that draining can meet.
 pub fn Job.is_done_by(self, drops: [Depth]) -> Bool {
-  claim result == every reading in [@calcium, @stabilizer] {
+  claim result == every reading in [@goal(:calcium), @goal(:stabilizer)] {
     if @need(reading) is :drains(_) { after_each(@pool, reading, drops) <= reading.target }
   }
 
-  @is_settled_by(@calcium, drops) and @is_settled_by(@stabilizer, drops)
+  @is_settled_by(@goal(:calcium), drops) and @is_settled_by(@goal(:stabilizer), drops)
 }
 
 fn Job.is_settled_by(self, reading: Reading, drops: [Depth]) -> Bool {
@@ -96,12 +114,12 @@ fn Job.is_settled_by(self, reading: Reading, drops: [Depth]) -> Bool {
 // The reading that governs is the one that needs the most drains, and of two that need as many,
 // the one that needs more of the water replaced. Both govern if they tie on that too.
 pub fn Job.is_governed_by(self, mineral: Mineral) -> Bool {
-  spec fewer = min(@need(@calcium).drain_count(), @need(@stabilizer).drain_count())
-  claim if @need(@reading(mineral)).drain_count() > fewer { result }
-  claim if result { @need(@reading(mineral)) == :drains(@drain_count()) }
+  spec fewer = min(@need(@goal(:calcium)).drain_count(), @need(@goal(:stabilizer)).drain_count())
+  claim if @need(@goal(mineral)).drain_count() > fewer { result }
+  claim if result { @need(@goal(mineral)) == :drains(@drain_count()) }
 
-  mine = @reading(mineral)
-  other = @reading(mineral.other())
+  mine = @goal(mineral)
+  other = @goal(mineral.other())
   (count, other_count) = (@need(mine).drain_count(), @need(other).drain_count())
   count > other_count or (count == other_count and count > 0 and not other.is_stricter_than(mine))
 }
@@ -114,19 +132,20 @@ pub proof fn something_governs(job: Job) {
 // When both need as many drains, a reading governs just if any share of fresh water that's enough
 // for it is enough for both.
 pub proof fn thirstier_reading_governs(job: Job, mineral: Mineral) {
-  require job.need(job.calcium) is :drains(_) and job.need(job.calcium) == job.need(job.stabilizer)
+  require job.need(job.goal(:calcium)) is :drains(_)
+    and job.need(job.goal(:calcium)) == job.need(job.goal(:stabilizer))
   claim job.is_governed_by(mineral) == every kept: Level {
     every whole: Level {
-      if job.reading(mineral).can_keep(kept, whole) {
-        job.calcium.can_keep(kept, whole) and job.stabilizer.can_keep(kept, whole)
+      if job.goal(mineral).can_keep(kept, whole) {
+        job.goal(:calcium).can_keep(kept, whole) and job.goal(:stabilizer).can_keep(kept, whole)
       }
     }
   }
 
-  (mine, other) = (job.reading(mineral), job.reading(mineral.other()))
+  (mine, other) = (job.goal(mineral), job.goal(mineral.other()))
   (allowed, excess) = (mine.target - mine.tap, mine.now - mine.tap)
 
-  // The share that puts this reading exactly on its target settles it.
+  // The share that puts this reading exactly on its goal settles it.
   prove mine.can_keep(allowed, excess)
   prove other.can_keep(allowed, excess) == job.is_governed_by(mineral)
 }
@@ -144,12 +163,12 @@ proof fn more_drains_only_help(job: Job, reading: Reading, count: DrainCount, mo
 pub proof fn deepest_drains_do_the_job(job: Job) {
   claim job.is_done_by(List.filled(job.drain_count(), job.limit))
 
-  if job.need(job.calcium) is :drains(count) {
-    more_drains_only_help(job, job.calcium, count, job.drain_count())
+  if job.need(job.goal(:calcium)) is :drains(count) {
+    more_drains_only_help(job, job.goal(:calcium), count, job.drain_count())
   }
 
-  if job.need(job.stabilizer) is :drains(count) {
-    more_drains_only_help(job, job.stabilizer, count, job.drain_count())
+  if job.need(job.goal(:stabilizer)) is :drains(count) {
+    more_drains_only_help(job, job.goal(:stabilizer), count, job.drain_count())
   }
 }
 
@@ -158,11 +177,11 @@ pub proof fn deeper_drains_do_it_too(job: Job, drops: [Depth], deeper: [Depth]) 
   require drops.size == deeper.size and every index, drop in drops { drop <= deeper[index] }
   claim if job.is_done_by(drops) { job.is_done_by(deeper) }
 
-  if job.need(job.calcium) is :drains(_) {
-    deeper_drains_end_lower(job.pool, job.calcium, drops, deeper)
+  if job.need(job.goal(:calcium)) is :drains(_) {
+    deeper_drains_end_lower(job.pool, job.goal(:calcium), drops, deeper)
   }
 
-  if job.need(job.stabilizer) is :drains(_) {
-    deeper_drains_end_lower(job.pool, job.stabilizer, drops, deeper)
+  if job.need(job.goal(:stabilizer)) is :drains(_) {
+    deeper_drains_end_lower(job.pool, job.goal(:stabilizer), drops, deeper)
   }
 }

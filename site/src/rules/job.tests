@@ -1,4 +1,4 @@
-import ./measures { foot, inch }
+import ./measures { foot, inch, max_level, max_margin }
 import ./samples { level_pool, reading }
 
 fn need_in_level_pool(limit: Depth, mineral: Reading) -> Need {
@@ -29,4 +29,21 @@ test "fifty drains are planned, and fifty-one aren't" {
   // Fifty drains of an inch leave (47/48)^50 of the old water, which is 34.9%.
   expect need_in_level_pool(inch, reading(1000, 0, 350)) == :drains(50)
   expect need_in_level_pool(inch, reading(1000, 0, 348)) == :too_many_drains
+}
+
+fn calcium_aim(calcium: Reading, margin: Margin) -> Level? {
+  Job { pool: Pool(level_pool), limit: foot, calcium, stabilizer: calcium, margin }.aim(:calcium)
+}
+
+test "an aim is the target less the margin, rounded down to a whole ppm" {
+  expect calcium_aim(reading(950, 180, 350), 5 * one_percent) == 332 * ppm
+  expect calcium_aim(reading(950, 180, 350), 10 * one_percent) == 315 * ppm
+  expect calcium_aim(reading(950, 180, 350), 1) == 349 * ppm
+  expect calcium_aim(reading(950, 180, 0), max_margin) == 0
+  expect calcium_aim(Reading { now: max_level, tap: 0, target: max_level - 1 }, 1) == 49_999 * ppm
+}
+
+test "there's no aim without a margin, or for a reading that's within its target" {
+  expect calcium_aim(reading(950, 180, 350), 0) is none
+  expect calcium_aim(reading(each(340, 350), 180, 350), max_margin) is none
 }

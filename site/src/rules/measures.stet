@@ -14,6 +14,10 @@ pub const liter = 1000 * centimeter * centimeter * centimeter
 // A mineral's level is in millionths of a part per million.
 pub const ppm = 1_000_000
 
+// A safety margin is in millionths of a percent.
+pub const one_percent = 1_000_000
+pub const max_margin = 25 * one_percent
+
 // These are far beyond any real pool, and keep every product within an i128.
 pub const max_length = 500 * foot
 pub const max_depth = 50 * foot
@@ -26,6 +30,7 @@ pub type Depth = Int where 0 <= it <= max_depth
 pub type Area = Int where 0 <= it <= max_length * max_length
 pub type Volume = i128 where 0 <= it <= max_slices * max_slice_volume
 pub type Level = Int where 0 <= it <= max_level
+pub type Margin = Int where 0 <= it <= max_margin
 
 pub fn divide_up(amount: i128, divisor: i128) -> i128 {
   require amount >= 0 and divisor > 0

@@ -30,7 +30,7 @@ pub fn Plan.new(job: Job, style: Style, mark: TapeMark) -> Plan {
     result.drops == in_style(style, job, last) and (last == job.limit or last % mark == 0)
   }
 
-  // Stopping at any higher mark would miss a target.
+  // Stopping at any higher mark would miss a goal.
   claim if result.drops.last() is some(last) {
     every higher in 0..last {
       if higher % mark == 0 { not job.is_done_by(in_style(style, job, higher)) }
@@ -51,7 +51,7 @@ pub fn Plan.new(job: Job, style: Style, mark: TapeMark) -> Plan {
     invariant 0 <= too_few and (enough - 1) * mark < job.limit
 
     // The search only proposes. What it keeps has been checked, so a slip there can't miss a
-    // target.
+    // goal.
     invariant drops.size == count and job.is_done_by(drops)
 
     // The two marks close in on the point where drains start to be enough.
@@ -86,8 +86,8 @@ proof fn a_drain_of_nothing_is_too_little(style: Style, job: Job) {
   fewer = List.filled(job.drain_count() - 1, job.limit)
   prove not job.is_done_by(fewer)
   prove in_style(:least_water, job, 0)[..job.drain_count() - 1] == fewer
-  nothing_drained_changes_nothing(job.pool, job.calcium, in_style(:least_water, job, 0))
-  nothing_drained_changes_nothing(job.pool, job.stabilizer, in_style(:least_water, job, 0))
+  nothing_drained_changes_nothing(job.pool, job.goal(:calcium), in_style(:least_water, job, 0))
+  nothing_drained_changes_nothing(job.pool, job.goal(:stabilizer), in_style(:least_water, job, 0))
   prove not job.is_done_by(in_style(:least_water, job, 0))
   deeper_drains_do_it_too(job, in_style(style, job, 0), in_style(:least_water, job, 0))
 }

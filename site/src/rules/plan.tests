@@ -1,4 +1,4 @@
-import ./measures { centimeter, foot, inch, ppm }
+import ./measures { centimeter, foot, inch, one_percent, ppm }
 import ./pool { Pool }
 import ./samples { HighReading, Millimeters, Ppm, diving_job, diving_pool, level_pool, reading }
 
@@ -9,8 +9,10 @@ fn level_plan(
   calcium: Reading,
   stabilizer: Reading,
   style: Style = :least_water,
+  margin: Int = 0,
 ) -> Plan {
-  Plan(Job { pool: Pool(level_pool), limit, calcium, stabilizer }, style, inch)
+  job = Job { pool: Pool(level_pool), limit, calcium, stabilizer, margin: margin * one_percent }
+  Plan(job, style, inch)
 }
 
 fn governors(plan: Plan) -> List<Mineral> {
@@ -68,6 +70,40 @@ test "refilling for one reading can push the other over its target" {
   plan = level_plan(2 * foot, reading(300, 600, 400), reading(100, 0, 50))
   expect plan.final_level(plan.job.calcium) == 450 * ppm
   expect plan.verdict(plan.job.calcium) == :pushed_over
+}
+
+test "a margin takes a reading down to its aim, in either style" {
+  // The aim of 300 keeps a quarter of the water, where the target of 400 keeps 3/8.
+  style = each(Style.all)
+  expect level_plan(2 * foot, reading(900, 100, 400), fine, style: style, margin: 25).drops
+    == [2 * foot, 2 * foot]
+}
+
+test "the aims decide which reading governs" {
+  (calcium, stabilizer) = (reading(700, 200, 400), reading(130, 0, 50))
+  expect governors(level_plan(42 * inch, calcium, stabilizer)) == [:stabilizer]
+  expect governors(level_plan(42 * inch, calcium, stabilizer, margin: 10)) == [:calcium]
+}
+
+test "a margin calls for no drain in a pool that's within both targets" {
+  expect level_plan(foot, reading(400, 100, 400), reading(49, 0, 50), margin: 25).drops.is_empty()
+}
+
+test "a target is still met if its aim is at or below the tap water's level" {
+  calcium = reading(800, each(360, 390), 400)
+  plan = level_plan(2 * foot, calcium, fine, margin: 10)
+  expect plan.drops == level_plan(2 * foot, calcium, fine).drops
+  expect plan.verdict(calcium) == :reached and governors(plan) == [:calcium]
+}
+
+test "a target is still met if its aim would take more than fifty drains" {
+  plan = level_plan(inch, reading(1000, 0, 350), fine, margin: 1)
+  expect plan.drops.size == 50 and plan.verdict(plan.job.calcium) == :reached
+}
+
+test "one aim that's out of reach doesn't stop the other from being met" {
+  plan = level_plan(2 * foot, reading(420, 380, 400), reading(100, 0, 50), margin: 10)
+  expect plan.drops == [24 * inch, 5 * inch] and governors(plan) == [:stabilizer]
 }
 
 type Inches = Int where 1 <= it < 108
@@ -142,4 +178,36 @@ test "with both readings over their targets, the search stops at the first mark 
     wary = shallowest_by_trial(job, style, drops.size, mark, -F64(drops.size))
     expect hopeful <= drops[drops.size - 1] <= wary
   }
+}
+
+type Percent = Int where 1 <= it <= 25
+
+// A slow model of the margin: the reading of a caretaker who counts down to its aim and types that
+// as its target, unless fifty drains wouldn't get there.
+fn lowered_by_hand(job: Job, typed: Reading, margin: Percent) -> Reading {
+  if typed.now <= typed.target { return typed }
+
+  var aim = typed.target
+  while 100 * aim > (100 - margin) * typed.target { aim -= ppm }
+  fifty = List.filled(50, job.limit)
+  if level_after(job.pool, typed, fifty) <= aim { Reading { ..typed, target: aim } } else { typed }
+}
+
+test "a margin gives the plan that lowering the targets by hand would" (
+  limit: Millimeters,
+  calcium: HighReading,
+  stabilizer: (Ppm, Ppm, Ppm),
+  margin: Percent,
+  style: Style,
+) {
+  job = diving_job(limit, calcium.reading(), reading(stabilizer.0, stabilizer.1, stabilizer.2))
+  lowered = diving_job(
+    limit,
+    lowered_by_hand(job, job.calcium, margin),
+    lowered_by_hand(job, job.stabilizer, margin),
+  )
+
+  plan = Plan(Job { ..job, margin: margin * one_percent }, style, inch)
+  by_hand = Plan(lowered, style, inch)
+  expect plan.drops == by_hand.drops and governors(plan) == governors(by_hand)
 }

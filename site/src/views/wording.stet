@@ -107,7 +107,7 @@ pub fn what_governs(job: Job) -> Text {
 
   other = governor.other()
   drains = job.drain_count().with_noun("drain", "drains")
-  reason = match job.need(job.reading(other)) {
+  reason = match job.need(job.goal(other)) {
     :drains(count) if count == job.drain_count() =>
       "both readings need {drains}, but it needs more of the water replaced"
     :drains(count) => "it needs {drains}, where {other.name} needs {count}"
