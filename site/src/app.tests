@@ -125,6 +125,20 @@ test "a form that was saved before the timetable has none, and the example's ent
   expect tab.is_visible("The pool reopens Mon 17 May 2027 at 8:00")
 }
 
+test "a form that was saved before the margin has a margin of 0, until one is typed" {
+  tab = open_tab("/")
+  saved = ell_with_no_wing_depth.join("").replace(`"ell"`, `"rectangle"`).replace("6.50", "7")
+  tab.store(:local, "pool-worksheet", saved)
+  tab.reload()
+  expect tab.value("Water price") == "7" and tab.value("Safety margin") == "0"
+  expect tab.texts(css(".instruction"))
+    == ["Lower the water 24 in for drains 1–3, and 11 in for drain 4."]
+  expect not tab.texts(css(".answer"))[0].contains("aim")
+  tab.type("Safety margin", "10")
+  expect tab.texts(css(".instruction"))
+    == ["Lower the water 24 in for drains 1–3, and 22.5 in for drain 4."]
+}
+
 test "damaged storage gives way to the example" {
   tab = open_tab("/")
   tab.type("Width", "15")

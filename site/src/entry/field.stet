@@ -1,6 +1,6 @@
 // The numbers that the form asks for.
 import json { Json }
-import ../rules/measures { max_depth, max_length, max_level }
+import ../rules/measures { max_depth, max_length, max_level, max_margin }
 import ../rules/supplies { max_flow, max_price }
 import ./units { Quantity }
 
@@ -24,6 +24,7 @@ pub table Field     | label: Str                | quantity: Quantity | may_be_ze
   salt_now          | "Salt in the pool"        | :level             | true              | max_level  | "3,200"
   salt_tap          | "Salt in tap water"       | :level             | true              | max_level  | "200"
   salt_target       | "Salt target"             | :level             | true              | max_level  | "3,200"
+  margin            | "Safety margin"           | :percent           | true              | max_margin | "0"
   limit             | "Deepest safe drain"      | :drop              | false             | max_depth  | "24"
   flow              | "Refill flow"             | :flow              | false             | max_flow   | "20"
   price             | "Water price"             | :price             | true              | max_price  | "6.50"

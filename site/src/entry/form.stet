@@ -120,27 +120,36 @@ pub fn Form.undo_reset(edit self, before: Form, reset: Form) {
   }
 }
 
+// A form that was saved before there was a margin has the example's.
+fn Form.entry(self, field: Field) -> Entry? {
+  if field is :margin and not @entries.has(field) {
+    return Entry { text: field.example, units: :us }
+  }
+
+  @entries.get(field)
+}
+
 // What a field shows, in the units that are chosen now.
 pub fn Form.text(self, field: Field) -> Text {
-  entry = @entries.get(field) else return ""
+  entry = @entry(field) else return ""
   entry.shown(field.quantity, @units)
 }
 
 // The number in a field, going by the units that it was typed in.
 pub fn Form.typed(self, field: Field) -> i128? {
-  entry = try @entries.get(field)
+  entry = try @entry(field)
   entry.typed(field.quantity)
 }
 
 pub fn Form.amount(self, field: Field) -> Int fails Problem {
   spec least = if field.may_be_zero { 0 } else { 1 }
-  spec is_filled_in = @entries.get(field) is some(entry) and not entry.text.is_blank()
+  spec is_filled_in = @entry(field) is some(entry) and not entry.text.is_blank()
   claim succeeds
     == (is_filled_in and @typed(field) is some(number) and least <= number <= field.most)
   claim if succeeds { @typed(field) == result }
   claim never panics
 
-  entry = @entries.get(field) else fail Problem { field, message: "Fill this in." }
+  entry = @entry(field) else fail Problem { field, message: "Fill this in." }
   entry.amount(field.quantity, field.may_be_zero, field.most, @units) catch mistake {
     fail Problem { field, message: mistake.message }
   }
@@ -148,13 +157,13 @@ pub fn Form.amount(self, field: Field) -> Int fails Problem {
 
 // A form that was saved before a field was added has no entry for it.
 pub fn Form.is_blank(self, field: Field) -> Bool {
-  entry = @entries.get(field) else return true
+  entry = @entry(field) else return true
   entry.text.is_blank()
 }
 
 // Whether there's no plan without a number in this field.
 pub fn Form.needs(self, field: Field) -> Bool {
-  @asks_for(field) and not (field is :wing_depth and @is_blank(field))
+  @asks_for(field) and not (field is :wing_depth | :margin and @is_blank(field))
 }
 
 pub fn Form.asks_for(self, field: Field) -> Bool {
@@ -263,7 +272,8 @@ fn Form.job(self) -> Job fails Problem {
 
   calcium = @reading(:calcium_now, :calcium_tap, :calcium_target)
   stabilizer = @reading(:stabilizer_now, :stabilizer_tap, :stabilizer_target)
-  Job { pool, limit, calcium, stabilizer }
+  margin = if @is_blank(:margin) { 0 } else { @amount(:margin) }
+  Job { pool, limit, calcium, stabilizer, margin }
 }
 
 // A form is only refused for a bad field, a floor that doesn't fit or a limit that leaves no water
@@ -289,6 +299,7 @@ pub fn Form.estimate(self) -> Estimate fails Problem {
       and @describes(job.pool.shape)
       and @states(job.calcium, :calcium_now, :calcium_tap, :calcium_target)
       and @states(job.stabilizer, :stabilizer_now, :stabilizer_tap, :stabilizer_target)
+      and (if @is_blank(:margin) { job.margin == 0 } else { @typed(:margin) == job.margin })
       and result.plan.drops == Plan(job, @style, @units.tape_mark).drops
   }
 

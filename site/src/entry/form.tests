@@ -54,6 +54,21 @@ test "the slowest flow that can be typed is one that the rules take" {
   expect form.estimate() fails Problem { field: :flow, .. }
 }
 
+test "a margin may have decimals, and a blank one is 0" {
+  (text, millionths) = each(("", 0), (" ", 0), ("2.5", 2_500_000), ("25", 25_000_000))
+  form = Form { ..example_with(:margin, text), units: each(Units.all) }
+  expect complaints(form) == [] and form.estimate().plan.job.margin == millionths
+}
+
+// One drain of 15.5 in leaves 771.1 ppm, and it takes 16 in to get under 771.
+test "a target with decimals is only rounded down if there's a margin" {
+  var form = example_with(:calcium_target, "771.5")
+  form.enter(:stabilizer_target, "160")
+  expect form.estimate().plan.drops == [31 * inch / 2]
+  form.enter(:margin, "0.000001")
+  expect form.estimate().plan.drops == [16 * inch]
+}
+
 test "measurements have to fit together" {
   expect example_with(:deep, "3").estimate() fails Problem { field: :deep, .. }
   expect example_with(:length, "44.9").estimate() fails Problem { field: :slope, .. }
@@ -155,7 +170,8 @@ test "an entry differs from the example until it's put back, in whichever units"
 
   // The same figures are another amount in another unit.
   form.enter(field, field.example)
-  expect form.is_example() == (units is :us or field.quantity is :level or field is :wing_depth)
+  expect form.is_example()
+    == (units is :us or field.quantity is :level | :percent or field is :wing_depth)
 }
 
 table Typed | text: Str {

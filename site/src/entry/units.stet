@@ -1,6 +1,6 @@
 // Reads and writes amounts in the units that a person has chosen.
 import json { Json }
-import ../rules/measures { Volume, centimeter, foot, gallon, inch, liter, meter, ppm }
+import ../rules/measures { Volume, centimeter, foot, gallon, inch, liter, meter, one_percent, ppm }
 import ../rules/supplies { dollar, nanoliter }
 
 pub table Units | label: Str       | tape_mark: Int | bag: Int | weight_symbol: Str {
@@ -10,7 +10,7 @@ pub table Units | label: Str       | tape_mark: Int | bag: Int | weight_symbol: 
 
 pub Units is Json
 
-pub type Quantity = distance | drop | level | flow | price | duration
+pub type Quantity = distance | drop | level | flow | price | duration | percent
 
 // `size` is one of these in the units of the rules.
 pub data Unit { symbol: Text, size: Int }
@@ -33,6 +33,7 @@ pub table unit_of(quantity: Quantity, units: Units) -> Unit {
   :price    | :us     => Unit { symbol: "$/1,000 gal", size: dollar }
   :price    | :metric => Unit { symbol: "$/m³", size: dollar_a_cubic_meter }
   :duration | _       => Unit { symbol: "hours", size: 60 * minute }
+  :percent  | _       => Unit { symbol: "%", size: one_percent }
 }
 
 type Number = Decimal(6)
@@ -90,7 +91,8 @@ pub fn Unit.number(self, amount: Int, places: Places = 3) -> Text {
 
 pub fn Units.show(self, quantity: Quantity, amount: Int) -> Text {
   unit = unit_of(quantity, self)
-  "{unit.number(amount)} {unit.symbol}"
+  gap = if quantity is :percent { "" } else { " " }
+  "{unit.number(amount)}{gap}{unit.symbol}"
 }
 
 pub fn Units.price(self, amount: Int) -> Text {

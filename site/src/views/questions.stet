@@ -119,6 +119,7 @@ view WaterQuestions() {
     <small class="muted">
       "Stabilizer is cyanuric acid, or CYA. If it's off your kit's scale, mix the sample half and half with tap water, and double the result."
     </small>
+    <LabeledInput field={:margin} hint="How far under the calcium and stabilizer targets to aim"/>
   </section>
 }
 

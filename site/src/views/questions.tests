@@ -53,12 +53,12 @@ test "each field names the unit that it's read in" {
   tab = open_tab("/")
   tab.click("L-shape")
 
-  // The nine measurements come first, and then the limit, the flow, the price, the pump's flow
-  // and the mixing time.
+  // The nine measurements come first, and then the limit, the margin, the flow, the price, the
+  // pump's flow and the mixing time.
   expect tab.texts(css(".input span")).join(" ")
-    == "ft ft ft ft ft ft ft ft ft in gal/min $/1,000 gal gal/min hours"
+    == "ft ft ft ft ft ft ft ft ft in % gal/min $/1,000 gal gal/min hours"
   tab.click("Meters, liters")
-  expect tab.texts(css(".input span")).join(" ") == "m m m m m m m m m cm L/min $/m³ L/min hours"
+  expect tab.texts(css(".input span")).join(" ") == "m m m m m m m m m cm % L/min $/m³ L/min hours"
 }
 
 test "each reading's field is in the column that its heading names" {
@@ -144,6 +144,37 @@ test "Reset is enabled, and the pool isn't called an example, after any choice b
   tab.click(choice)
   expect tab.is_disabled("Reset") == (choice == "Meters, liters")
   expect tab.is_visible("This pool is an example") == tab.is_disabled("Reset")
+}
+
+test "a margin alone can be reset, brought back and saved" {
+  tab = open_tab("/")
+  expect tab.value("Safety margin") == "0"
+  tab.type("Safety margin", "10")
+  tab.click("Reset")
+  expect tab.value("Safety margin") == "0" and tab.is_disabled("Reset")
+  tab.click("Undo")
+  tab.reload()
+  expect tab.value("Safety margin") == "10" and not tab.is_disabled("Reset")
+}
+
+test "a margin that can't be used takes the plan away, with a reason" {
+  tab = open_tab("/")
+  for (text, reason) in [
+    ("26", "Enter at most 25%."),
+    ("-1", "This can't be negative."),
+    ("abc", "Enter a number."),
+  ] {
+    tab.type("Safety margin", text)
+    expect tab.texts(css(".unfinished li")) == ["Safety margin: {reason}"]
+    expect tab.texts(css("small.danger")) == [reason] and tab.count(css(".summary")) == 0
+  }
+
+  tab.click("Safety margin:")
+  expect tab.is_focused("Safety margin")
+
+  // Five drains leave 262.97 ppm of calcium, and its aim is 262.
+  tab.type("Safety margin", "25")
+  expect tab.texts(css(".summary h2")) == ["Drain and refill 6 times"]
 }
 
 test "Reset keeps the units" {
