@@ -42,9 +42,7 @@ view Chart(plan: Plan, mineral: Mineral) {
       <p>{wording.outlook(plan, mineral)}</p>
     } else {
       // The reason for the miss is given at the top of the plan.
-      <p>
-        "{mineral.label} is left at {wording.forecast(plan.final_level(@reading), @reading)} ppm."
-      </p>
+      <p>{wording.shortfall(plan, mineral)}</p>
     }
   </section>
 }

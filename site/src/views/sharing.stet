@@ -50,7 +50,15 @@ fn plain_text(estimate: Estimate) -> Text {
     "{wording.headline(plan)}.",
     "The pool holds {units.volume(plan.job.pool.volume())}, and may be lowered {units.show(:drop, plan.job.limit)} at most.",
   ]
-  for mineral in Mineral.all { lines.push(wording.outlook(plan, mineral)) }
+  for mineral in Mineral.all {
+    lines.push(wording.outlook(plan, mineral))
+
+    // A warning goes by the target alone, so the aim needs a line of its own.
+    if plan.job.aim(mineral) is not none and wording.missed_targets(plan).has(mineral) {
+      lines.push(wording.shortfall(plan, mineral))
+    }
+  }
+
   if wording.salt_today(estimate) is some(advice) { lines.push(advice) }
   if plan.drops.is_empty() { return lines.join("\n") }
 

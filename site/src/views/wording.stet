@@ -124,7 +124,7 @@ pub fn outlook(plan: Plan, mineral: Mineral) -> Text {
   end = forecast(plan.final_level(reading), reading)
   name = mineral.label
   match plan.verdict(reading) {
-    :reached => "{name} falls from {now} to {end} ppm, which meets its target of {target}."
+    :reached => "{name} falls from {now} to {end} ppm, which meets {what_is_met(plan, mineral)}."
     :stays_under if now == end => "{name} is at {now} ppm, which is within its target of {target}."
     :stays_under => "{name} goes from {now} to {end} ppm, and stays within its target of {target}."
     :pushed_over => "{name} rises from {now} to {end} ppm, past its target of {target}, because the tap water has {tap}. Refill with purer water to avoid that."
@@ -132,6 +132,32 @@ pub fn outlook(plan: Plan, mineral: Mineral) -> Text {
     :needs_purer_water => "{name} can't reach {target} ppm by partial drains, because the tap water itself has {tap}. Choose a target above {tap}, or refill with purer water."
     :needs_too_many_drains => "{name} would take more than {max_drains} drains within your limit to reach {target} ppm. Choose a higher target, or ask a pool service whether a deeper drain is safe."
   }
+}
+
+// This is only asked of a reading that reaches its target.
+fn what_is_met(plan: Plan, mineral: Mineral) -> Text {
+  reading = plan.job.reading(mineral)
+  target = "its target of {exact(reading.target)}"
+  aim = plan.job.aim(mineral) else return target
+  if plan.final_level(reading) <= aim { return "its aim of {exact(aim)} and {target}" }
+
+  reason = if aim > reading.tap {
+    "that would take more than {max_drains} drains within your limit"
+  } else if reading.tap == 0 {
+    "each drain leaves some behind"
+  } else {
+    "the tap water itself has {exact(reading.tap)}"
+  }
+
+  "{target}, but not its aim of {exact(aim)}, because {reason}"
+}
+
+// Where a reading ends if it misses its target. Its outlook gives the reason.
+pub fn shortfall(plan: Plan, mineral: Mineral) -> Text {
+  reading = plan.job.reading(mineral)
+  left = "{mineral.label} is left at {forecast(plan.final_level(reading), reading)} ppm"
+  aim = plan.job.aim(mineral) else return "{left}."
+  "{left}, over its aim of {exact(aim)} and its target of {exact(reading.target)}."
 }
 
 // A level is in millionths of a ppm, so two that differ are never written alike.
