@@ -2,6 +2,7 @@
 import json { Json }
 import ../rules/dilution { Reading }
 import ../rules/job { Job }
+import ../rules/measures { Margin }
 import ../rules/plan { Plan, Style }
 import ../rules/pool { Pool }
 import ../rules/shape { Outline, Shape, Wing }
@@ -256,10 +257,21 @@ pub spec fn Form.states(self, reading: Reading, now: Field, tap: Field, target: 
 }
 
 fn Form.reading(self, now: Field, tap: Field, target: Field) -> Reading fails Problem {
+  require now.quantity is :level and tap.quantity is :level and target.quantity is :level
+  claim never panics
+
   Reading { now: @amount(now), tap: @amount(tap), target: @amount(target) }
 }
 
+fn Form.margin(self) -> Margin fails Problem {
+  claim never panics
+
+  if @is_blank(:margin) { 0 } else { @amount(:margin) }
+}
+
 fn Form.job(self) -> Job fails Problem {
+  claim never panics except [Shape.area_between, Shape.area_past_middle]
+
   pool = Pool(@shape())
   limit = @amount(:limit)
   is_emptied = pool.water_left(limit) == 0
@@ -272,7 +284,10 @@ fn Form.job(self) -> Job fails Problem {
 
   calcium = @reading(:calcium_now, :calcium_tap, :calcium_target)
   stabilizer = @reading(:stabilizer_now, :stabilizer_tap, :stabilizer_target)
-  margin = if @is_blank(:margin) { 0 } else { @amount(:margin) }
+  margin = @margin()
+  prove 0 < limit < pool.shape.deep
+  prove pool.volume() > 0
+  prove pool.water_left(limit) > 0
   Job { pool, limit, calcium, stabilizer, margin }
 }
 

@@ -1,5 +1,7 @@
 // How many drains each reading needs.
-import ./dilution { Reading, after_each, deeper_drains_end_lower, diluted, level_after }
+import ./dilution {
+  Reading, after_each, deeper_drains_end_lower, diluted, level_after, levels_ignore_the_target,
+}
 import ./measures { Depth, Level, Margin, one_percent, ppm }
 import ./pool { Pool }
 
@@ -78,6 +80,19 @@ pub fn Job.need(self, reading: Reading) -> Need {
 
 // The level to aim for, so that the last test has room to come out under the target.
 pub fn Job.aim(self, mineral: Mineral) -> Level? {
+  spec target = @reading(mineral).target
+  claim (result is not none) == (@margin > 0 and @reading(mineral).now > target)
+
+  // It's the highest whole ppm that leaves the margin to spare.
+  claim if result is some(aim) {
+    aim % ppm == 0
+      and (target - aim) * 100 * one_percent >= target * @margin
+      and (target - aim - ppm) * 100 * one_percent < target * @margin
+  }
+
+  claim if result is some(aim) { aim <= target }
+  claim never panics
+
   reading = @reading(mineral)
   if @margin == 0 or reading.now <= reading.target { return none }
 
@@ -85,12 +100,28 @@ pub fn Job.aim(self, mineral: Mineral) -> Level? {
   reading.target * (whole - @margin) / (whole * ppm) * ppm
 }
 
+// Whether this level is above the tap water's, and 50 drains to the limit or fewer get down to it.
+pub spec fn Job.is_in_reach(self, reading: Reading, level: Level) -> Bool {
+  reading.tap < level and any count in 0..=50 { @after_deepest(reading, count) <= level }
+}
+
 // The reading that the drains are planned for, which has its aim in place of its target. An aim
 // that's out of reach is passed over, so that the target isn't given up along with it.
 pub fn Job.goal(self, mineral: Mineral) -> Reading {
+  spec typed = @reading(mineral)
+  claim result.now == typed.now and result.tap == typed.tap and result.target <= typed.target
+  claim result.target
+    == if @aim(mineral) is some(aim) and @is_in_reach(typed, aim) { aim } else { typed.target }
+
   reading = @reading(mineral)
   aim = @aim(mineral) else return reading
   aimed = Reading { ..reading, target: aim }
+  prove every count in 0..=max_drains {
+    @after_deepest(aimed, count) == @after_deepest(reading, count)
+  } by {
+    levels_ignore_the_target(@pool, aimed, reading, List.filled(count, @limit))
+  }
+
   if @need(aimed) is :drains(_) { aimed } else { reading }
 }
 

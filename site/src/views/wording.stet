@@ -175,6 +175,11 @@ fn rounded_for_show(level: Level, reading: Reading) -> Level {
   claim level <= result < level + ppm
   claim (result <= reading.target) == (level <= reading.target)
 
+  // An aim is a whole ppm, so a forecast stays on its side of that too.
+  claim every aim: Level {
+    if aim % ppm == 0 { (result <= aim) == (level <= aim) }
+  }
+
   if level == reading.now { return level }
   whole = level.ceil_div(ppm) * ppm
   if level <= reading.target { min(whole, reading.target) } else { whole }

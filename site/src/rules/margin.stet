@@ -1,0 +1,35 @@
+// The proofs of what a safety margin does to a plan, and what it leaves alone. Nothing here runs.
+import ./dilution { Reading, after_each }
+import ./fewest { never_gives_up_too_soon }
+import ./job { Job, Mineral }
+import ./plan { Plan }
+
+// A plan meets each aim that's in reach.
+pub proof fn meets_its_aim(plan: Plan, mineral: Mineral) {
+  spec reading = plan.job.reading(mineral)
+  claim if plan.job.aim(mineral) is some(aim) and plan.job.is_in_reach(reading, aim) {
+    after_each(plan.job.pool, reading, plan.drops) <= aim
+  }
+}
+
+// With no margin, the drains go by the targets just as they were typed.
+pub proof fn no_margin_goes_by_the_targets(job: Job, mineral: Mineral) {
+  require job.margin == 0
+  claim job.aim(mineral) is none and job.goal(mineral) == job.reading(mineral)
+}
+
+// A margin never closes a pool that would have had no drains without it.
+pub proof fn margin_alone_calls_for_no_drain(plan: Plan, plain: Plan) {
+  require plain.job == Job { ..plan.job, margin: 0 }
+  claim plan.drops.is_empty() == plain.drops.is_empty()
+}
+
+// Asking for room to spare never leaves a reading over a target that it would have come down to.
+pub proof fn margin_gives_up_no_target(plan: Plan, plain: Plan, mineral: Mineral) {
+  require plain.job == Job { ..plan.job, margin: 0 }
+
+  spec reading = plan.job.reading(mineral)
+  claim if plain.verdict(reading) is :reached { plan.verdict(reading) is :reached }
+
+  never_gives_up_too_soon(plan, mineral, plain.drops)
+}
