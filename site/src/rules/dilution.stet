@@ -63,20 +63,6 @@ pub proof fn nothing_drained_changes_nothing(pool: Pool, reading: Reading, drops
   claim after_each(pool, reading, drops) == after_each(pool, reading, drops[..drops.size - 1])
 }
 
-pub proof fn levels_ignore_the_target(
-  pool: Pool,
-  reading: Reading,
-  other: Reading,
-  drops: [Depth],
-) {
-  require pool.volume() > 0 and reading.now == other.now and reading.tap == other.tap
-  claim after_each(pool, reading, drops) == after_each(pool, other, drops)
-
-  if drops.size > 0 {
-    levels_ignore_the_target(pool, reading, other, drops[..drops.size - 1])
-  }
-}
-
 // No refill turns a level back, or takes it past the tap water's.
 pub proof fn only_moves_toward_the_tap(pool: Pool, reading: Reading, drops: [Depth], done: Size) {
   require pool.volume() > 0 and done <= drops.size

@@ -1,7 +1,5 @@
 // How many drains each reading needs.
-import ./dilution {
-  Reading, after_each, deeper_drains_end_lower, diluted, level_after, levels_ignore_the_target,
-}
+import ./dilution { Reading, after_each, deeper_drains_end_lower, diluted, level_after }
 import ./measures { Depth, Level, Margin, one_percent, ppm }
 import ./pool { Pool }
 
@@ -116,10 +114,10 @@ pub fn Job.goal(self, mineral: Mineral) -> Reading {
   reading = @reading(mineral)
   aim = @aim(mineral) else return reading
   aimed = Reading { ..reading, target: aim }
+
+  // A reading's levels don't depend on its target.
   prove every count in 0..=max_drains {
     @after_deepest(aimed, count) == @after_deepest(reading, count)
-  } by {
-    levels_ignore_the_target(@pool, aimed, reading, List.filled(count, @limit))
   }
 
   if @need(aimed) is :drains(_) { aimed } else { reading }
