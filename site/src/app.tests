@@ -41,6 +41,23 @@ test "the largest pool, price and levels can all be shown" {
   expect not tab.overflows_horizontally(css("html"))
 }
 
+test "the largest pool and levels can be planned with the largest margin" {
+  set_time_limit(120s)
+  tab = open_tab("/")
+  tab.click("Oval or circle")
+  for (label, text) in [
+    ("Length", "500"), ("Width", "500"), ("Shallow depth", "50"), ("Deep depth", "50"),
+    ("Deepest safe drain", "3.5"), ("Calcium in the pool", "50,000"),
+    ("Calcium target", "49,999.999999"), ("Stabilizer in the pool", "40"), ("Safety margin", "25"),
+  ] {
+    tab.type(label, text)
+  }
+
+  // Each drain keeps 596.5/600 of the water, so 49 of them leave 37,583 ppm.
+  expect tab.texts(css(".summary h2")) == ["Drain and refill 50 times"]
+  expect tab.has_text(css("#chart-calcium p"), "meets its aim of 37,499 and")
+}
+
 test "the longest timetables can be shown" {
   set_time_limit(120s)
   tab = open_tab("/")
