@@ -7,8 +7,9 @@ what the tap water contains.
 Type your pool's measurements, your deepest safe drain, and your readings and targets over the
 example's, in feet and gallons or in meters and liters. The page says which reading governs, draws
 each waterline in a cross-section, and gives the refill hours, the water's cost and the salt to put
-back. Give it a start date, and it adds a timetable and the day that the pool reopens. Press Play to
-watch the plan, and copy or print it. Your entries stay in your browser.
+back. Give it a safety margin, and it aims a little under your targets. Give it a start date, and it
+adds a timetable and the day that the pool reopens. Press Play to watch the plan, and copy or print
+it. Your entries stay in your browser.
 
 It's written in Stet, whose pages are experimental. It has only been tried in Chromium.
 
@@ -101,10 +102,10 @@ It's written in Stet, whose pages are experimental. It has only been tried in Ch
 These are proved for every input, in site/src/rules unless another file is named. The proofs start
 at the number that's read from each field, and stop at the numbers that are handed to the screen.
 
-- **The plan is for what was typed:** the limit, the shape, the readings, the flow, the price and the
-  chosen style of drains. A form gets a plan unless a field that's needed has no number in its range,
-  the floor doesn't fit the pool, or the limit leaves no water in the main part. Then, and only
-  then, it gets a reason (entry/form.stet).
+- **The plan is for what was typed:** the limit, the shape, the readings, the margin, the flow, the
+  price and the chosen style of drains. A form gets a plan unless a field that's needed has no number
+  in its range, the floor doesn't fit the pool, or the limit leaves no water in the main part. Then,
+  and only then, it gets a reason (entry/form.stet).
 - **Changing units keeps what each number means,** and text that couldn't be read is read in the new
   units. **Undoing a reset** keeps each entry and choice that differs from the example's by then,
   and brings back the rest (entry/form.stet). The timetable's entries all come back if none has been
@@ -123,18 +124,24 @@ at the number that's read from each field, and stop at the numbers that are hand
 - **Each refill's level is the exact mix of old and new water,** rounded up by less than a millionth
   of a ppm. The rules below go by those levels, so where exact sums would land just on a target, the
   last drain may go one mark deeper. Rounding a level up to a whole ppm for the screen never moves it
-  across its target (views/wording.stet).
+  across its target or its aim (views/wording.stet).
 - **A target at or below the tap water's level is never reported as reached.** A reading above such
   a target stays above it after any number of partial drains. That's the verdict on calcium and on
   stabilizer. What's said of salt is only tested.
 - **A plan brings each reading that's over its target down to it,** if that target is above the tap
-  water's level and 50 drains to the limit would get there. No fewer drains within the limit would
-  do that, whatever their depths.
+  water's level and 50 drains to the limit would get there. That holds whatever the margin.
+- **A reading has an aim just if there's a margin and it's over its target today.** The aim is the
+  highest whole ppm that leaves the margin to spare. The plan gets down to it, if it's above the tap
+  water's level and 50 drains to the limit would get there. The aim is then that reading's *goal*.
+  Otherwise its goal is its target. What the page says of an aim, met or not, is only tested.
+- **With no margin there are no aims,** and each goal is the target as it was typed.
+- **The margin alone never calls for a drain.** A plan has drains just if it would with no margin.
+- **No fewer drains within the limit would meet the goals that are in reach,** whatever their depths.
 - **A drain that stops short of the limit stops at a mark of the tape,** and any higher mark would
-  miss a target. Either all the drains are alike, or all but the last go to the limit, as chosen.
-- **If there are drains, the reading that needs the most of them governs,** leaving aside one that's
-  out of reach. When both need as many, one governs just if any share of fresh water that's enough
-  for it is enough for both.
+  miss a goal. Either all the drains are alike, or all but the last go to the limit, as chosen.
+- **If there are drains, the reading that needs the most of them for its goal governs,** leaving
+  aside one that's out of reach. When both need as many, one governs just if any share of fresh water
+  that's enough for it is enough for both.
 - **Calcium or stabilizer is listed for a warning just if it ends over its target,** and "No drain is
   needed" is the headline just if both are within their targets today (views/wording.stet).
 - **There's a warning of a bare floor just if a drain reaches the shallow end's floor or a wing's**
@@ -186,7 +193,7 @@ at the number that's read from each field, and stop at the numbers that are hand
 - The calendar: which weekday and date a day is, and how dates and times are written. The timetable
   and the latest start are also compared with a slow model that goes minute by minute. Page tests
   read back the steps, the salt and the levels in them, and the copied and printed timetable.
-- Saving, and opening a form that was saved with no wing depth or no timetable.
+- Saving, and opening a form that was saved with no wing depth, no timetable or no margin.
 
 ## What's checked as it runs
 
