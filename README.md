@@ -99,80 +99,113 @@ It's written in Stet, whose pages are experimental. It has only been tried in Ch
 
 ## What's proved
 
-These are proved for every input, in site/src/rules unless another file is named. The proofs start
-at the number that's read from each field, and stop at the numbers that are handed to the screen.
+These rules are proved for every input. The proofs start at the number that's read from each field,
+and stop at the rules' answers. Reading the text is only tested, and so is putting the right answer
+in each sentence, total, table and drawing. The claims are in site/src/rules, unless another file is
+named.
+
+### The form
+
+These claims are in entry/form.stet.
 
 - **The plan is for what was typed:** the limit, the shape, the readings, the margin, the flow, the
-  price and the chosen style of drains. A form gets a plan unless a field that's needed has no number
-  in its range, the floor doesn't fit the pool, or the limit leaves no water in the main part. Then,
-  and only then, it gets a reason (entry/form.stet).
-- **Changing units keeps what each number means,** and text that couldn't be read is read in the new
-  units. **Undoing a reset** keeps each entry and choice that differs from the example's by then,
-  and brings back the rest (entry/form.stet). The timetable's entries all come back if none has been
-  changed since. That they're kept or brought back one by one is only tested.
-- **A form only counts as the example if it has all of the example's numbers and choices,** and the
-  example still counts in other units (entry/form.stet).
-- **A plan is a whole number of drains, and none is deeper than the limit** or empties the pool. None
-  reaches the deep end's floor, even if a wing is deeper.
-- **The waterlines are the plan's drains.** They name each drain once, in order, at its own depth.
-  There are at most two, and a second is the higher.
+  price and the chosen style of drains.
+- **A form gets either a plan or a reason.** It's refused only if a needed field has no number in its
+  range, the floor doesn't fit the pool, or the limit leaves no water in the main part.
+- **Changing units keeps what each number means.** Text that couldn't be read is read in the new
+  units. The drains can still shift a little, since a tape's marks are half inches or centimeters.
+- **Undo brings back what a reset replaced,** but keeps any entry or choice that now differs from the
+  example's. For the timetable's entries, that's proved if none has changed since the reset, and
+  otherwise only tested.
+- **A form is called the example only if it has all of the example's numbers and choices.** The
+  example is still called that in other units.
+
+### The water
+
 - **Volume follows the floor's slope.** At every waterline, a rectangle or an L holds what geometry
-  says, to a cubic micrometer, whatever its wing's depth. For any outline, a deeper drain never
-  leaves more water, and at the deep end's floor none is left but a deeper wing's. How much a curved
-  pool holds is only tested, so for those pools the other rules are proved of the volumes that the
-  page works out.
+  says, to a cubic micrometer, whatever its wing's depth. A curved pool's volumes are only tested,
+  and the other rules take them as right.
+- **A deeper drain never leaves more water,** in any shape. Below the deep end's floor, only a deeper
+  wing holds any.
 - **Each refill's level is the exact mix of old and new water,** rounded up by less than a millionth
-  of a ppm. The rules below go by those levels, so where exact sums would land just on a target, the
-  last drain may go one mark deeper. Rounding a level up to a whole ppm for the screen never moves it
-  across its target or its aim (views/wording.stet).
-- **A target at or below the tap water's level is never reported as reached.** A reading above such
-  a target stays above it after any number of partial drains. That's the verdict on calcium and on
-  stabilizer. What's said of salt is only tested.
-- **A plan brings each reading that's over its target down to it,** if that target is above the tap
-  water's level and 50 drains to the limit would get there. That holds whatever the margin.
-- **A reading has an aim just if there's a margin and it's over its target today.** The aim is the
-  highest whole ppm that leaves the margin to spare. The plan gets down to it, if it's above the tap
-  water's level and 50 drains to the limit would get there. The aim is then that reading's *goal*.
-  Otherwise its goal is its target. What the page says of an aim, met or not, is only tested.
-- **With no margin there are no aims,** and each goal is the target as it was typed.
-- **The margin alone never calls for a drain.** A plan has drains just if it would with no margin.
+  of a ppm. So a plan that would land exactly on a target may go one mark of the tape deeper.
+- **Rounding a level up for the screen never moves it across its target or its aim**
+  (views/wording.stet).
+
+### The drains
+
+A reading here is calcium or stabilizer. A target or an aim is *in reach* if it's above the tap
+water's level, and 50 drains to the limit would get there. A reading's *goal* is its aim, if it has
+one in reach, and otherwise its target.
+
+- **A plan is a whole number of drains, and none is deeper than the limit.** None empties the pool or
+  reaches the deep end's floor, even if a wing is deeper.
+- **A plan brings a reading down to any target that's in reach,** whatever the margin, and to any aim
+  that's in reach. That's for a reading that starts over its target. Tap water can push any other over
+  its target, and a margin's extra water can be what does it.
 - **No fewer drains within the limit would meet the goals that are in reach,** whatever their depths.
-- **A drain that stops short of the limit stops at a mark of the tape,** and any higher mark would
-  miss a goal. Either all the drains are alike, or all but the last go to the limit, as chosen.
-- **If there are drains, the reading that needs the most of them for its goal governs,** leaving
-  aside one that's out of reach. When both need as many, one governs just if any share of fresh water
-  that's enough for it is enough for both.
-- **Calcium or stabilizer is listed for a warning just if it ends over its target,** and "No drain is
-  needed" is the headline just if both are within their targets today (views/wording.stet).
-- **There's a warning of a bare floor just if a drain reaches the shallow end's floor or a wing's**
-  (views/wording.stet). That it names the right one, or both, is only tested.
-- **A miss is given the right reason.** A reading needs purer water just if it's over a target that's
-  at or below the tap's level. It needs too many drains only if its target is above that level, and
-  no 50 drains within the limit would reach it. It's pushed over just if it starts within its target
-  and ends above it, and then the tap water is above it too. One that's said to stay within its
-  target does so after every refill.
+- **The drains are in the chosen style, and stop at the limit or at a mark of the tape.** With "Shorter
+  last drain", the rest go to the limit, and stopping the last at a shallower mark would miss a goal.
+  With "Equal drains", all are alike, and stopping them all at a shallower mark would miss one.
+- **The reading that needs the most drains for its goal governs,** leaving aside one that's out of
+  reach. If both need as many, it's the one that needs more of the water replaced. If that ties too,
+  both govern.
+- **The waterlines are the plan's drains.** They name each drain once, in order, at its own depth.
+  There are at most two lines, and the second is the shallower.
+
+### The margin
+
+- **A reading has an aim if there's a margin and it's over its target today,** and not otherwise. The
+  aim is the highest whole ppm that leaves the margin to spare.
+- **With no margin, the plan goes by the targets as they were typed.**
+- **The margin alone never calls for a drain.** It can deepen a plan's drains or add to them, but it
+  never changes whether there are any.
+
+### The warnings
+
+- **A target at or below the tap water's level is never reported as reached.** A reading above such
+  a target stays above it after any number of partial drains. For salt, that's only tested.
+- **Calcium or stabilizer gets a warning if it ends over its target,** and not otherwise. "No drain is
+  needed" is the headline when both are within their targets today, and only then (views/wording.stet).
+- **A missed target gets the right one of three reasons.** It needs purer water, if the reading is
+  over it and it's at or below the tap's level. It needs too many drains, if it's above that level but
+  50 wouldn't reach it. Or the reading starts within it, and tap water that's over it pushes it over.
+- **A reading that's said to stay within its target does so after every refill.**
+- **There's a warning of a bare floor if a drain reaches the shallow end's floor or a wing's,** and not
+  otherwise (views/wording.stet). That it names the right floor is only tested.
+
+### The supplies
+
 - **The fresh water is what it takes to fill the pool from each waterline.** Its time is rounded up
   to a minute, and its cost to the nearest cent.
-- **The salt to add is the fewest milligrams that bring the pool to its target,** after the last
-  refill or with no drains. The salt that's lost is the fewest that bring it back to today's level.
-- **There's advice on salt for today just if a saltwater pool needs no drain** (views/wording.stet).
-  Its words are only tested.
-- **Nothing in the timetable's section changes the plan or takes it away** (entry/form.stet). The
-  totals and the warnings are made from the plan alone, which is only tested.
+- **The salt to add is the least that brings the pool to its target,** to a milligram, after the last
+  refill or with no drains. The salt that's lost is the least that brings it back to today's level.
+- **There's advice on salt for today when a saltwater pool needs no drain,** and only then
+  (views/wording.stet).
+
+### The steps and the dates
+
+The steps' times are proved. Taking the last test as the reopening, and counting the days closed,
+are only tested. The rules on 366 days, "Reopen by" and the latest start rely on those.
+
+- **Nothing in the timetable's section changes the plan or takes it away** (entry/form.stet). That it
+  leaves the totals and the warnings on the page alone is only tested.
 - **The timetable is for what was entered, and for the plan's own drains** (entry/timing.stet and
-  entry/outcome.stet). Given drains and a start date, it's replaced by a reason just if an entry is
-  bad, and by a word on its length just if the pool would be closed for more than 366 days. That a
-  reason names the right entry is only tested, and so is counting the days.
+  entry/outcome.stet).
+- **A plan with drains and a start date gets a timetable,** unless an entry is bad or the pool would
+  be closed for more than 366 days. It then gets that reason instead (entry/outcome.stet). That the
+  reason names the right entry is only tested.
 - **Nothing that needs the caretaker falls outside working hours.** The pump, and a hose that's
-  watched, start and stop in them, and get their whole time within them. Each mix starts in them,
-  and each test is made in them. A pool that fills outside them is marked for a timer, and a watched
-  hose never is. That no other refill is marked is only tested.
-- **Every step gets just its time, rounded up to a minute, and is as early as the rules allow.**
-  None starts before the start date, or before the one before it has ended. The longest stretch
-  below full is the longest from the start of a pumping to the end of its refill.
-- **The latest start is a working day that reopens the pool in time, and no later start does.**
-  "Reopen by" is met just if the reopening is on or before that day. That the search for the latest
-  start comes to an end is only tested.
+  watched, run only in them. Each mix starts in them, and each test is made in them.
+- **A refill that ends outside working hours is marked for a timer,** and a watched hose never is.
+  That no other refill is marked is only tested.
+- **Every step gets the time that it needs, rounded up to a minute, and is as early as the rules
+  allow.** None starts before the start date, or before the one before it has ended.
+- **"Longest below full" is the longest time from the start of a pumping to the end of its refill.**
+- **"Reopen by" is met if the pool reopens on or before that day,** and is otherwise missed
+  (entry/outcome.stet).
+- **The latest start is a working day that reopens the pool in time, and no later start does.** That
+  the search for it comes to an end is only tested.
 
 ## What's only tested
 
