@@ -14,7 +14,7 @@ it. Your entries stay in your browser.
 It's written in Stet, whose pages are experimental. It has only been tried in Chromium.
 
     stet run --watch    # serves it on port 8080, and needs Node 22.15 or later
-    stet test           # needs Chromium too
+    stet test --scripts # needs Chromium too
     stet prove
     stet release        # writes the site to site/dist
 
@@ -53,6 +53,8 @@ It's written in Stet, whose pages are experimental. It has only been tried in Ch
   shape, the style of drains or the salt switch. Otherwise the page says "This pool is an example".
 - **A converted entry is shown to three decimals, and keeps its exact value.** So 3.5 ft shows as
   1.066 m, and a deep end that's typed as 1.066 is refused as shallower than that.
+- **A printout on Letter or A4 hides and cuts nothing.** A table may run over several sheets, but each
+  row and each sentence is whole on one.
 - **A comma in "1,250" separates thousands,** in meters too. In "1,25" and "0,250" it's a decimal
   point. A number with more than six decimals is refused.
 
@@ -226,6 +228,9 @@ are only tested. The rules on 366 days, "Reopen by" and the latest start rely on
 - The calendar: which weekday and date a day is, and how dates and times are written. The timetable
   and the latest start are also compared with a slow model that goes minute by minute. Page tests
   read back the steps, the salt and the levels in them, and the copied and printed timetable.
+- The printout. The scripts in test/ have Chromium make PDFs on Letter and A4, and check that each row,
+  sentence and label of the plan can be read on one sheet. The one in slow/ does that for every number
+  of drains, and is run by hand. Other fonts, margins and browsers will break the pages elsewhere.
 - Saving, and opening a form that was saved with no wing depth, no timetable or no margin.
 
 ## What's checked as it runs

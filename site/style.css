@@ -29,4 +29,11 @@ main { display: grid; grid-template-columns: minmax(0, 1fr); min-height: 100dvh;
 @media print {
   :root { --page: white }
   .sidebar, .screen-only { display: none }
+
+  /* A table grows when it runs onto another sheet. A grid doesn't make room for that, and covers
+     what comes next, so nothing around a table may be a grid here. */
+  main, .panel:has(table), .panel:has(table) > * { display: block }
+  .panel:has(table) > * + * { margin-top: .75rem }
+  tr, p, small, li, dl, header { break-inside: avoid }
+  h3 { break-after: avoid }
 }

@@ -15,3 +15,9 @@ header { display: flex; flex-wrap: wrap; gap: .75rem 1.5rem; align-items: end; j
 @media (min-width: 60rem) {
   .jump { display: none }
 }
+
+/* This holds the tables, so it can't be a grid on paper (see style.css). */
+@media print {
+  .answer { display: block }
+  .answer > :global(* + *) { margin-top: 1rem }
+}
