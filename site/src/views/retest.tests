@@ -1,6 +1,13 @@
 // What happens to a caretaker who tests the water partway, and plans the rest as the page advises.
 import test_tabs { BrowserTab, css }
+import ../entry/field { Field }
+import ../entry/form { Form }
+import ../entry/outcome { Outcome }
+import ../rules/dilution { Reading }
+import ../rules/measures { liter, ppm }
+import ../rules/supplies { salt_to_add }
 import ./started { open_started }
+import ./timetable_wording { Chore }
 
 fn expected_levels(tab: BrowserTab) -> List<Text> {
   tab.texts(css("#steps tbody td:nth-child(5) small"))
@@ -46,4 +53,67 @@ test "following the advice after the third test gives the rest of the salt and t
   expect tab.texts(css("#total-salt dt + dd")) == ["1,463 lb"]
   expect tab.texts(css("#reopening h3, #reopening p"))
     == ["The pool reopens Mon 17 May 2027 at 8:00", "It won't reopen by Mon 10 May 2027."]
+}
+
+test "the advice names each entry that the drains leave out of date, and no other" with test_tabs {
+  has_salt = each(true, false)
+  (label, text, has_timetable) = each(
+    ("Pump flow", "50", true),
+    ("Start date", "", false),
+    ("Pump flow", "abc", false),
+    ("Pump flow", "0.5", false),
+  )
+  tab = open_started([(label, text)])
+  if not has_salt { tab.click("It's a saltwater pool") }
+
+  advice = advice_to_retest(tab)
+  expect advice.contains("calcium") and advice.contains("stabilizer")
+  expect (advice.contains("salt"), advice.contains("start date")) == (has_salt, has_timetable)
+}
+
+type SaltPpm = Int where 0 <= it <= 6000
+type Inches = Int where 12 <= it <= 60
+
+test "entering what any test expects leaves the pool with the salt that it needs" (
+  now: SaltPpm,
+  tap: SaltPpm,
+  target: SaltPpm,
+  limit: Inches,
+) {
+  var form = Form.example()
+  form.timing.start_date = "2027-05-03"
+  for (field, number) in [
+    (Field.salt_now, now),
+    (Field.salt_tap, tap),
+    (Field.salt_target, target),
+    (Field.limit, limit),
+  ] {
+    form.enter(field, "{number}")
+  }
+
+  first = form.estimate()
+  salt = first.salt else panic("the example is a saltwater pool")
+  :closed(closure) = Outcome(first, form.timing) else panic("there's no timetable")
+  for index, drain in timetable_wording.drains(first, closure) {
+    var retested = copy form
+    words = drain.chores[Int(Chore.check)].detail.words().list()
+    for (name, field) in [
+      ("calcium", Field.calcium_now),
+      ("stabilizer", Field.stabilizer_now),
+      ("salt", Field.salt_now),
+    ] {
+      if words.find(name) is some(at) { retested.enter(field, words[at + 1].replace(",", "")) }
+    }
+
+    // What the water really has. The last mix has put in any salt that was missing.
+    refilled = first.plan.levels(salt)[index + 1]
+    real = if index + 1 == first.plan.drops.size { max(refilled, salt.target) } else { refilled }
+    rest = retested.estimate()
+    entered = rest.salt else panic("it's still a saltwater pool")
+    expect 0 <= entered.now - real < ppm
+
+    diluted = F64(rest.plan.final_level(Reading { ..salt, now: real })) / F64(ppm)
+    added = F64(salt_to_add(rest.plan, entered)) * F64(liter) / F64(rest.plan.job.pool.volume())
+    expect (diluted + added - max(diluted, F64(target))).abs() < 1.0
+  }
 }
