@@ -89,7 +89,11 @@ It's written in Stet, whose pages are experimental. It has only been tried in Ch
   over its target, the reopening says so. Salt that ends over its own is left to the advice on salt.
 - **The water is below full from the start of a pumping to the end of its refill.** Each drain is a
   stretch of its own, even with no mixing time.
-- **"Before you start" doesn't follow the mixing time.** It says to circulate until the water has mixed.
+- **Each test gives the levels to expect,** with salt for a saltwater pool. They're rounded as in the
+  table of drains, but the last test's salt is its level once any has been added.
+- **"Before you start" names what to enter again after a test.** That's calcium and stabilizer, salt for
+  a saltwater pool, and the start date if there's a timetable. It doesn't follow the mixing time, and
+  says to circulate until the water has mixed.
 - **"Reopen by" is met at any time on that day.** One that's before the start date is missed, and
   isn't a bad entry. Met or not, the page gives the latest working day to start on.
 - **A bad entry in this section takes away the timetable alone,** and its reason is copied and printed
@@ -227,7 +231,8 @@ are only tested. The rules on 366 days, "Reopen by" and the latest start rely on
   see that it fits a phone and hides no other.
 - The calendar: which weekday and date a day is, and how dates and times are written. The timetable
   and the latest start are also compared with a slow model that goes minute by minute. Page tests
-  read back the steps, the salt and the levels in them, and the copied and printed timetable.
+  read back the steps, the salt and the levels in them, and the copied and printed timetable. Another
+  enters what each test expects, and checks that the pool still gets the salt that it needs.
 - The printout. The scripts in test/ have Chromium make PDFs on Letter and A4, and check that each row,
   sentence and label of the plan can be read on one sheet. The one in slow/ does that for every number
   of drains, and is run by hand. Other fonts, margins and browsers will break the pages elsewhere.

@@ -58,7 +58,7 @@ view Results(estimate: Estimate) {
   if @has_drains {
     <Schedule estimate={estimate}/>
     if @outcome is :closed(closure) { <Steps estimate={estimate} closure={closure}/> }
-    <Cautions/>
+    <Cautions has_salt={estimate.salt is not none} has_timetable={@outcome is :closed(_)}/>
   }
 }
 

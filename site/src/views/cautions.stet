@@ -8,7 +8,14 @@ pub view BareFloorWarning(estimate: Estimate) {
   }
 }
 
-pub view Cautions() {
+pub view Cautions(has_salt: Bool, has_timetable: Bool) {
+  readings = if has_salt { "calcium, stabilizer and salt" } else { "calcium and stabilizer" }
+  restart = if has_timetable {
+    ", and move the start date to the next full day of pumping"
+  } else {
+    ""
+  }
+
   <section class="panel">
     <h3>"Before you start"</h3>
     <ul>
@@ -30,7 +37,7 @@ pub view Cautions() {
       </li>
       <li>
         <b>"Mix, and then test again."</b>
-        " Circulate after each refill until the water has mixed, which usually takes a day. Enter the new readings here to plan the rest."
+        " Circulate after each refill until the water has mixed, which usually takes a day. Enter the new {readings} readings here to plan the rest{restart}."
       </li>
       <li>
         <b>"Rebalance at the end."</b>

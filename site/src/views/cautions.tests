@@ -37,6 +37,6 @@ test "an L's warning says which floors are uncovered, on the page and in the cop
 test "the advice on mixing is the same whatever the mixing time" with test_tabs {
   tab = open_started([("Mixing time", each("0", "48"))])
   expect tab.texts(css("li")).filter(advice => advice.starts_with("Mix")) == [
-    "Mix, and then test again. Circulate after each refill until the water has mixed, which usually takes a day. Enter the new readings here to plan the rest.",
+    "Mix, and then test again. Circulate after each refill until the water has mixed, which usually takes a day. Enter the new calcium, stabilizer and salt readings here to plan the rest, and move the start date to the next full day of pumping.",
   ]
 }

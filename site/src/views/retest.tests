@@ -33,6 +33,15 @@ test "the example's tests expect salt too, on the page and in the copy" with tes
   expect expected_levels(tab)[2] == "Expect calcium 383 and stabilizer 43 ppm"
 }
 
+test "the last test expects what the drains leave, if no salt is added" with test_tabs {
+  tab = open_started([
+    ("Calcium in the pool", "400"),
+    ("Stabilizer in the pool", "50"),
+    ("Salt in the pool", "6,000"),
+  ])
+  expect expected_levels(tab) == ["Expect calcium 349, stabilizer 39 and salt 4,654 ppm"]
+}
+
 test "following the advice after the third test gives the rest of the salt and the days"
     with test_tabs {
   tab = open_started([("Reopen by", "2027-05-10")])

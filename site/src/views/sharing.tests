@@ -155,25 +155,25 @@ test "the copied plan has the whole timetable" {
     Pump out: Mon 3 May, 8:00 to Mon 3 May, 16:59. Runs 8 h 59 min.
     Refill: Mon 3 May, 16:59 to Tue 4 May, 15:26. Runs 22 h 27 min.
     Mix: Tue 4 May, 15:26 to Wed 5 May, 15:26. Runs 24 h.
-    Test: Wed 5 May, 15:26. Expect calcium 674 and stabilizer 103 ppm.
+    Test: Wed 5 May, 15:26. Expect calcium 674, stabilizer 103 and salt 2,122 ppm.
 
     Drain 2
     Pump out: Wed 5 May, 15:26 to Thu 6 May, 15:25. Runs 8 h 59 min in working hours.
     Refill: Thu 6 May, 15:25 to Fri 7 May, 13:52. Runs 22 h 27 min.
     Mix: Fri 7 May, 13:52 to Sat 8 May, 13:52. Runs 24 h.
-    Test: Mon 10 May, 8:00. Expect calcium 496 and stabilizer 66 ppm.
+    Test: Mon 10 May, 8:00. Expect calcium 496, stabilizer 66 and salt 1,431 ppm.
 
     Drain 3
     Pump out: Mon 10 May, 8:00 to Mon 10 May, 16:59. Runs 8 h 59 min.
     Refill: Mon 10 May, 16:59 to Tue 11 May, 15:26. Runs 22 h 27 min.
     Mix: Tue 11 May, 15:26 to Wed 12 May, 15:26. Runs 24 h.
-    Test: Wed 12 May, 15:26. Expect calcium 383 and stabilizer 43 ppm.
+    Test: Wed 12 May, 15:26. Expect calcium 383, stabilizer 43 and salt 989 ppm.
 
     Drain 4
     Pump out: Wed 12 May, 15:26 to Thu 13 May, 10:33. Runs 4 h 7 min in working hours.
     Refill: Thu 13 May, 10:33 to Thu 13 May, 20:51. Runs 10 h 18 min. It fills outside working hours, so the hose needs a timer.
     Mix: Fri 14 May, 8:00 to Sat 15 May, 8:00. Runs 24 h. Add 1,464 lb of salt as it starts.
-    Test: Mon 17 May, 8:00. Expect calcium 349 and stabilizer 36 ppm.
+    Test: Mon 17 May, 8:00. Expect calcium 349, stabilizer 36 and salt 3,200 ppm.
 
     These times are estimates. Stop the pump at the waterline, and not by the clock.
     """

@@ -34,10 +34,10 @@ test "each of the example's steps has its start, its end and its length" {
     "Fri 14 May, 8:00 to Sat 15 May, 8:00 Runs 24 h Add 1,464 lb of salt as it starts",
   ]
   expect column(tab, :check) == [
-    "Wed 5 May, 15:26 Expect calcium 674 and stabilizer 103 ppm",
-    "Mon 10 May, 8:00 Expect calcium 496 and stabilizer 66 ppm",
-    "Wed 12 May, 15:26 Expect calcium 383 and stabilizer 43 ppm",
-    "Mon 17 May, 8:00 Expect calcium 349 and stabilizer 36 ppm",
+    "Wed 5 May, 15:26 Expect calcium 674, stabilizer 103 and salt 2,122 ppm",
+    "Mon 10 May, 8:00 Expect calcium 496, stabilizer 66 and salt 1,431 ppm",
+    "Wed 12 May, 15:26 Expect calcium 383, stabilizer 43 and salt 989 ppm",
+    "Mon 17 May, 8:00 Expect calcium 349, stabilizer 36 and salt 3,200 ppm",
   ]
   expect tab.is_visible(
     "These times are estimates. Stop the pump at the waterline, and not by the clock."

@@ -78,10 +78,16 @@ pub fn drains(estimate: Estimate, closure: Closure) -> List<DrainText> {
   (plan, rounds) = (estimate.plan, closure.timetable.rounds)
   calcium = wording.forecasts(plan, plan.job.calcium)
   stabilizer = wording.forecasts(plan, plan.job.stabilizer)
+  salt_levels = salt_at_tests(estimate)
 
   List.filled_by(rounds.size, index => {
     round = rounds[index]
-    levels = "Expect calcium {calcium[index]} and stabilizer {stabilizer[index]} ppm"
+    levels = if salt_levels is some(expected) {
+      "Expect calcium {calcium[index]}, stabilizer {stabilizer[index]} and salt {expected[index]} ppm"
+    } else {
+      "Expect calcium {calcium[index]} and stabilizer {stabilizer[index]} ppm"
+    }
+
     DrainText {
       name: "Drain {index + 1}",
       chores: [
@@ -106,4 +112,12 @@ fn salt(estimate: Estimate) -> Text? {
   needed = salt_to_add(estimate.plan, try estimate.salt)
   if estimate.units.rounded_weight(needed) == 0 { return none }
   "Add {estimate.units.weight(needed)} of salt as it starts"
+}
+
+// Any salt goes in as the last mix starts, so the last test finds it at its target.
+fn salt_at_tests(estimate: Estimate) -> List<Text>? {
+  reading = try estimate.salt
+  var levels = wording.forecasts(estimate.plan, reading)
+  if salt(estimate) is not none { levels[levels.size - 1] = wording.exact(reading.target) }
+  levels
 }
