@@ -139,3 +139,22 @@ test "a timetable may run off either end of the calendar" {
   expect heading(tab).starts_with("The pool reopens Thu 13 Jan 10000")
   expect figures(tab)[2] == "Mon 18 Dec 0"
 }
+
+// A browser takes 05/03/27 for the year 27.
+test "a year before 2000 is a bad entry, on the page and in the copy" {
+  (label, date) =
+    each(("Start date", "0027-05-03"), ("Start date", "1999-12-31"), ("Reopen by", "0027-05-20"))
+  tab = open_started([("Reopen by", "2027-05-10"), (label, date)])
+  reason = "{label}: Enter the whole year, 2000 or later."
+  expect tab.texts(css("#reopening li")) == [reason]
+  expect figures(tab) == [] and tab.count(css("#steps")) == 0
+  expect tab.attribute(label, "aria-invalid") == "true"
+  expect tab.texts(css(".instruction")) == [usual_drains]
+  tab.click("Copy plan")
+  expect tab.copied()?.ends_with("\n\nThe timetable needs a little more.\n{reason}") == true
+}
+
+test "the work may start on the first day of 2000" {
+  expect heading(open_started([("Start date", "2000-01-01")]))
+    == "The pool reopens Mon 17 Jan 2000 at 8:00"
+}
