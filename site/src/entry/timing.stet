@@ -159,9 +159,13 @@ pub spec fn Timing.states(self, routine: Routine) -> Bool {
     and (routine.mixing - 1) * minute < mixing <= routine.mixing * minute
 }
 
+spec fn is_usable_date(text: Str) -> Bool {
+  time.Date.parse(text) is some(date) and date.year >= 2000
+}
+
 pub spec fn Timing.is_sound(self) -> Bool {
-  time.Date.parse(@start_date) is not none
-    and (@reopen_by.is_blank() or time.Date.parse(@reopen_by) is not none)
+  is_usable_date(@start_date)
+    and (@reopen_by.is_blank() or is_usable_date(@reopen_by))
     and not @pump_flow.text.is_blank()
     and @pump_flow.typed(:flow) is some(flow)
     and 0 < flow <= max_flow
