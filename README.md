@@ -98,6 +98,8 @@ It's written in Stet, whose pages are experimental. It has only been tried in Ch
   isn't a bad entry. Met or not, the page gives the latest working day to start on.
 - **A bad entry in this section takes away the timetable alone,** and its reason is copied and printed
   in its place. Nothing here changes the drains, the totals or the warnings.
+- **Both dates have to be in the year 2000 or later.** An earlier one is a bad entry, since a browser
+  takes a year that's typed as 27 for 0027.
 - **A date that's half typed or doesn't exist counts as blank,** since that's all the browser tells
   the page. A notice names its field.
 - **Undo treats each working day as a choice of its own.** A form that was saved before there was a
@@ -201,6 +203,7 @@ are only tested. The rules on 366 days, "Reopen by" and the latest start rely on
 - **A plan with drains and a start date gets a timetable,** unless an entry is bad or the pool would
   be closed for more than 366 days. It then gets that reason instead (entry/outcome.stet). That the
   reason names the right entry is only tested.
+- **A date before 2000 is a bad entry,** in either field (entry/timing.stet).
 - **Nothing that needs the caretaker falls outside working hours.** The pump, and a hose that's
   watched, run only in them. Each mix starts in them, and each test is made in them.
 - **A refill that ends outside working hours is marked for a timer,** and a watched hose never is.
@@ -243,7 +246,7 @@ are only tested. The rules on 366 days, "Reopen by" and the latest start rely on
 Apart from a curved pool's areas, which come from floats, it's proved that making a plan from a form
 can't panic. Those areas, the total of the water, the timetable's sums and the views' arithmetic are
 checked on every call, and panic if they're out of range. The tests try them on the largest pools,
-the slowest flows and both ends of the calendar.
+the slowest flows and the first and last dates that can be entered.
 
 ## What it takes for granted
 

@@ -98,11 +98,18 @@ fn newer<T: Equal + Copy>(now: T, before: T, reset: T) -> T {
   if now == reset { before } else { now }
 }
 
+// A browser takes a year that's typed as 27 for the year 0027.
+const first_year = 2000
+
 // A date's day number, which is none if the date is blank.
 fn read_day(field: TimingField, text: Str) -> Int? fails TimingProblem {
   if text.is_blank() { return none }
 
   date = time.Date.parse(text) else fail TimingProblem { field, message: "Enter a date." }
+  if date.year < first_year {
+    fail TimingProblem { field, message: "Enter the whole year, {first_year} or later." }
+  }
+
   date.day_number()
 }
 

@@ -33,6 +33,7 @@ test "a bad entry is told why" {
   (field, text, message) = each(
     (TimingField.start_date, "2027-02-29", "Enter a date."),
     (TimingField.reopen_by, "soon", "Enter a date."),
+    (TimingField.reopen_by, "1999-12-31", "Enter the whole year, 2000 or later."),
     (TimingField.pump_flow, "", "Fill this in."),
     (TimingField.pump_flow, "0", "Enter more than 0."),
     (TimingField.pump_flow, "10,001", "Enter at most 10,000 gal/min."),
@@ -50,7 +51,7 @@ test "a bad entry is told why" {
 
 test "a working day may be one minute long, and a reopening may be due before the start" {
   expect complaints(started_with(:work_ends, "08:01")) == []
-  expect complaints(started_with(:reopen_by, "1999-01-01")) == []
+  expect complaints(started_with(:reopen_by, "2000-01-01")) == []
 }
 
 test "with no start date, the other entries are ignored" (timing: Timing) {

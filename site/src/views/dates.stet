@@ -8,7 +8,7 @@ pub const weekday_names: [Str; 7] = [
 
 const days_in_400_years = 146_097
 
-// A timetable can run off either end of the years 0 to 9999 that a Date has, but the calendar
+// A timetable can run past the year 9999, which is the last that a Date has, but the calendar
 // repeats every 400 years.
 fn date_in_cycle(day: Int) -> time.Date {
   time.Date.from_day_number(day.floor_mod(days_in_400_years))

@@ -133,11 +133,10 @@ test "more than 366 days closed is all that's said" {
   expect tab.texts(css(".instruction")) == [usual_drains]
 }
 
-// A year is 0002 while 2027 is being typed.
-test "a timetable may run off either end of the calendar" {
-  tab = open_started([("Start date", "9999-12-31"), ("Reopen by", "0001-01-01")])
+test "a timetable may run past either end of the dates that can be entered" {
+  tab = open_started([("Start date", "9999-12-31"), ("Reopen by", "2000-01-01")])
   expect heading(tab).starts_with("The pool reopens Thu 13 Jan 10000")
-  expect figures(tab)[2] == "Mon 18 Dec 0"
+  expect figures(tab)[2] == "Fri 17 Dec 1999"
 }
 
 // A browser takes 05/03/27 for the year 27.
