@@ -162,15 +162,51 @@ test "a target that's out of reach keeps its warning, and its aim is named too" 
   expect tab.texts(css("#reopening h3"))[0].ends_with(", but calcium is still over its target")
 }
 
-test "there's a warning if a margin's extra water pushes the other reading over its target" {
-  tab = open_with_margin("0", [
-    ("Calcium in the pool", "340"),
-    ("Calcium in tap water", "400"),
-    ("Stabilizer in the pool", "55"),
+fn warnings(tab: BrowserTab) -> List<Text> { tab.texts(css(".answer .alert")) }
+
+fn open_with_hard_tap_water(calcium: Str, tap: Str, stabilizer: Str) -> BrowserTab {
+  open_with_margin("10", [
+    ("Calcium in the pool", calcium),
+    ("Calcium in tap water", tap),
+    ("Stabilizer in the pool", stabilizer),
   ])
-  expect tab.count(css(".answer .alert")) == 0
-  tab.type("Safety margin", "10")
-  expect tab.texts(css(".answer .alert")) == [
-    "Calcium rises from 340 to 352 ppm, past its target of 350, because the tap water has 400. Refill with purer water to avoid that.",
+}
+
+test "an aim is given up if its extra water would push the other reading over its target" {
+  tab = open_with_hard_tap_water("340", "390", "60")
+  expect summary(tab)[..2] == ["Drain and refill once", "Lower the water 11.5 in."]
+  expect_sentences(
+    tab,
+    "Calcium goes from 340 to 349 ppm, and stays within its target of 350.",
+    "Stabilizer falls from 60 to 50 ppm, which meets its target of 50. Its aim of 45 is given up to keep calcium within its target of 350.",
+  )
+  expect warnings(tab) == []
+}
+
+test "an aim is kept if the other reading ends over its target either way" {
+  tab = open_with_hard_tap_water("340", "450", "60")
+  expect summary(tab)[..2] == ["Drain and refill once", "Lower the water 17 in."]
+  expect tab.texts(css("#chart-stabilizer p"))
+    == ["Stabilizer falls from 60 to 45 ppm, which meets its aim of 45 and its target of 50."]
+  expect warnings(tab) == [
+    "Calcium rises from 340 to 369 ppm, past its target of 350, because the tap water has 450. Refill with purer water to avoid that.",
   ]
+}
+
+test "a margin of 10 gives way in either style, where one of 2 doesn't have to" {
+  tab = open_with_hard_tap_water("300", "400", "95")
+  expect summary(tab)[1] == "Lower the water 24 in for drain 1, and 12 in for drain 2."
+  expect tab.texts(css("#chart-calcium ol b")).last() == "348"
+  tab.click("Equal drains")
+  expect summary(tab)[..2] == ["Drain and refill twice", "Lower the water 18.5 in each time."]
+  expect tab.texts(css("#chart-calcium ol b")).last() == "348"
+
+  tab.click("Shorter last drain")
+  tab.type("Safety margin", "2")
+  expect summary(tab)[1] == "Lower the water 24 in for drain 1, and 13 in for drain 2."
+  expect_sentences(
+    tab,
+    "Calcium goes from 300 to 349 ppm, and stays within its target of 350.",
+    "Stabilizer falls from 95 to 49 ppm, which meets its aim of 49 and its target of 50.",
+  )
 }
