@@ -2,7 +2,7 @@
 import ./dilution { Reading, after_each }
 import ./fewest { never_gives_up_too_soon }
 import ./job { Job, Mineral }
-import ./plan { Plan }
+import ./plan { Plan, Style, TapeMark }
 
 // A plan meets each aim that's in reach.
 pub proof fn meets_its_aim(plan: Plan, mineral: Mineral) {
@@ -32,4 +32,13 @@ pub proof fn margin_gives_up_no_target(plan: Plan, plain: Plan, mineral: Mineral
   claim if plain.verdict(reading) is :reached { plan.verdict(reading) is :reached }
 
   never_gives_up_too_soon(plan, mineral, plain.drops)
+}
+
+// Nor does it leave one over a target that it would have stayed within.
+pub proof fn margin_spoils_no_target(job: Job, style: Style, mark: TapeMark, mineral: Mineral) {
+  spec reading = job.reading(mineral)
+  spec plain = Plan(Job { ..job, margin: 0 }, style, mark)
+  claim if after_each(job.pool, reading, plain.drops) <= reading.target {
+    after_each(job.pool, reading, Plan(job, style, mark).drops) <= reading.target
+  }
 }

@@ -211,3 +211,27 @@ test "a margin gives the plan that lowering the targets by hand would" (
   by_hand = Plan(lowered, style, inch)
   expect plan.drops == by_hand.drops and governors(plan) == governors(by_hand)
 }
+
+// A drawn reading that's within its target, which is below the tap water's level.
+data RisingReading { now: Ppm, room: Ppm, excess: Ppm }
+
+fn RisingReading.reading(self) -> Reading { reading(@now, @now + @room + @excess, @now + @room) }
+
+test "no margin leaves a reading over a target that the plan without one keeps" (
+  limit: Millimeters,
+  high: HighReading,
+  rising: RisingReading,
+  style: Style,
+) {
+  for job in [
+    diving_job(limit, high.reading(), rising.reading()),
+    diving_job(limit, rising.reading(), high.reading()),
+  ] {
+    plain = Plan(job, style, inch)
+    kept = [job.calcium, job.stabilizer].filter(it => plain.final_level(it) <= it.target)
+    for margin in [1, 10, 25] {
+      plan = Plan(Job { ..job, margin: margin * one_percent }, style, inch)
+      expect kept.all(it => plan.final_level(it) <= it.target)
+    }
+  }
+}
