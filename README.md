@@ -20,11 +20,9 @@ It's written in Stet, whose pages are experimental. It has only been tried in Ch
 
 ## Open questions
 
-- **What should the plan do if a target can be reached, but its aim can't?** With 330 ppm of calcium
-  in the tap water, no drains get to an aim of 315. For now the plan goes to the target, as it would
-  with no margin, and says that the aim is out of reach. So a larger margin can give fewer drains.
-- **Should the margin give way if its extra water pushes the other reading over its target?** That
-  takes tap water that's over that target. For now the plan keeps to the aim, under the usual warning.
+- **Should a margin give way for salt's target too?** Its extra water can only leave salt over its target
+  if the tap water is saltier than that. For now it gives way for calcium and stabilizer alone, since
+  salt never governs, and the advice on salt says where that ends.
 
 ## Rules and limits
 
@@ -68,7 +66,12 @@ It's written in Stet, whose pages are experimental. It has only been tried in Ch
 - **The plan takes each reading down to its aim,** and the aims decide which one governs. With no
   margin it goes by the targets, which aren't rounded.
 - **An aim is out of reach if it's at or below the tap water's level, or needs more than 50 drains.**
-  That reading is then planned for, and governs, by its target. A missed aim gets no warning.
+  That reading is then planned for, and governs, by its target. So a larger margin can give fewer
+  drains. A missed aim gets no warning.
+- **The margin is given up if it would cost the other reading its target.** If the plan for the aims
+  would leave calcium or stabilizer over a target that the plan with no margin keeps, in the same style
+  and units, the page gives the plan with no margin. It says which target the aim was given up for, with
+  no warning. If that reading ends over its target either way, the plan keeps to the aim.
 - **The aim is named under its reading's chart, and in the copy,** whether or not it's met. The charts'
   lines and badges, the warnings and the word on a missed target at the reopening go by the targets.
 
@@ -144,13 +147,13 @@ These claims are in entry/form.stet.
 
 A reading here is calcium or stabilizer. A target or an aim is *in reach* if it's above the tap
 water's level, and 50 drains to the limit would get there. A reading's *goal* is its aim, if it has
-one in reach, and otherwise its target.
+one in reach and the margin isn't given up, and otherwise its target.
 
 - **A plan is a whole number of drains, and none is deeper than the limit.** None empties the pool or
   reaches the deep end's floor, even if a wing is deeper.
 - **A plan brings a reading down to any target that's in reach,** whatever the margin, and to any aim
-  that's in reach. That's for a reading that starts over its target. Tap water can push any other over
-  its target, and a margin's extra water can be what does it.
+  that's in reach, unless the margin is given up. That's for a reading that starts over its target. Tap
+  water can push any other over its target.
 - **No fewer drains within the limit would meet the goals that are in reach,** whatever their depths.
 - **The drains are in the chosen style, and stop at the limit or at a mark of the tape.** With "Shorter
   last drain", the rest go to the limit, and stopping the last at a shallower mark would miss a goal.
@@ -168,6 +171,9 @@ one in reach, and otherwise its target.
 - **With no margin, the plan goes by the targets as they were typed.**
 - **The margin alone never calls for a drain.** It can deepen a plan's drains or add to them, but it
   never changes whether there are any.
+- **A margin never leaves calcium or stabilizer over a target that the plan with no margin keeps.**
+- **The margin is given up only if keeping to the aims would do that,** to the reading that's named.
+  The drains are then those of the plan with no margin, and both readings end within their targets.
 
 ### The warnings
 

@@ -309,13 +309,13 @@ pub fn Form.estimate(self) -> Estimate fails Problem {
 
   // The plan is for what was typed and chosen.
   claim if succeeds {
-    job = result.plan.job
+    job = result.plan.job_asked()
     @typed(:limit) == job.limit
       and @describes(job.pool.shape)
       and @states(job.calcium, :calcium_now, :calcium_tap, :calcium_target)
       and @states(job.stabilizer, :stabilizer_now, :stabilizer_tap, :stabilizer_target)
       and (if @is_blank(:margin) { job.margin == 0 } else { @typed(:margin) == job.margin })
-      and result.plan.drops == Plan(job, @style, @units.tape_mark).drops
+      and result.plan == Plan(job, @style, @units.tape_mark)
   }
 
   claim if succeeds {

@@ -2,13 +2,16 @@
 import ./dilution { Reading, after_each }
 import ./fewest { never_gives_up_too_soon }
 import ./job { Job, Mineral }
-import ./plan { Plan, Style, TapeMark }
+import ./plan { Plan, Style, TapeMark, plan_for_aims, reaches_what_it_can }
 
-// A plan meets each aim that's in reach.
+// A plan meets each aim that's in reach, unless it has given up the margin.
 pub proof fn meets_its_aim(plan: Plan, mineral: Mineral) {
-  spec reading = plan.job.reading(mineral)
-  claim if plan.job.aim(mineral) is some(aim) and plan.job.is_in_reach(reading, aim) {
-    after_each(plan.job.pool, reading, plan.drops) <= aim
+  require plan.given_up is none
+
+  spec job = plan.job_asked()
+  spec reading = job.reading(mineral)
+  claim if job.aim(mineral) is some(aim) and job.is_in_reach(reading, aim) {
+    after_each(job.pool, reading, plan.drops) <= aim
   }
 }
 
@@ -40,5 +43,25 @@ pub proof fn margin_spoils_no_target(job: Job, style: Style, mark: TapeMark, min
   spec plain = Plan(Job { ..job, margin: 0 }, style, mark)
   claim if after_each(job.pool, reading, plain.drops) <= reading.target {
     after_each(job.pool, reading, Plan(job, style, mark).drops) <= reading.target
+  }
+}
+
+// The margin only gives way for a reading that has no aim, and that tap water would push over its
+// target. The other then reaches its own, so neither gets a warning.
+pub proof fn giving_way_keeps_both_targets(job: Job, style: Style, mark: TapeMark) {
+  spec plan = Plan(job, style, mark)
+  claim if plan.given_up?.to_keep is some(kept) {
+    plan.verdict(job.reading(kept)) is :stays_under
+      and job.reading(kept).tap > job.reading(kept).target
+      and plan.verdict(job.reading(kept.other())) is :reached
+      and job.aim(kept.other()) is not none
+  }
+
+  if Plan(job, style, mark).given_up?.to_keep is some(kept) {
+    (aimed, plain) = (plan_for_aims(job, style, mark), Plan(job, style, mark))
+    margin_gives_up_no_target(aimed, plain, kept)
+    prove aimed.verdict(job.reading(kept)) is :pushed_over
+    margin_alone_calls_for_no_drain(aimed, plain)
+    reaches_what_it_can(plain, kept.other())
   }
 }

@@ -193,6 +193,17 @@ fn lowered_by_hand(job: Job, typed: Reading, margin: Percent) -> Reading {
   if level_after(job.pool, typed, fifty) <= aim { Reading { ..typed, target: aim } } else { typed }
 }
 
+// He goes back to the targets as they were if the lowered ones cost him a target.
+fn planned_by_hand(job: Job, margin: Percent, style: Style) -> Plan {
+  calcium = lowered_by_hand(job, job.calcium, margin)
+  stabilizer = lowered_by_hand(job, job.stabilizer, margin)
+  (lowered, plain) = (Plan(Job { ..job, calcium, stabilizer }, style, inch), Plan(job, style, inch))
+  is_spoiled = [job.calcium, job.stabilizer].any(
+    it => plain.final_level(it) <= it.target < lowered.final_level(it)
+  )
+  if is_spoiled { plain } else { lowered }
+}
+
 test "a margin gives the plan that lowering the targets by hand would" (
   limit: Millimeters,
   calcium: HighReading,
@@ -201,14 +212,8 @@ test "a margin gives the plan that lowering the targets by hand would" (
   style: Style,
 ) {
   job = diving_job(limit, calcium.reading(), reading(stabilizer.0, stabilizer.1, stabilizer.2))
-  lowered = diving_job(
-    limit,
-    lowered_by_hand(job, job.calcium, margin),
-    lowered_by_hand(job, job.stabilizer, margin),
-  )
-
   plan = Plan(Job { ..job, margin: margin * one_percent }, style, inch)
-  by_hand = Plan(lowered, style, inch)
+  by_hand = planned_by_hand(job, margin, style)
   expect plan.drops == by_hand.drops and governors(plan) == governors(by_hand)
 }
 
@@ -232,6 +237,7 @@ test "no margin leaves a reading over a target that the plan without one keeps" 
     for margin in [1, 10, 25] {
       plan = Plan(Job { ..job, margin: margin * one_percent }, style, inch)
       expect kept.all(it => plan.final_level(it) <= it.target)
+      expect plan.drops == planned_by_hand(job, margin, style).drops
     }
   }
 }

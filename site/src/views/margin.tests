@@ -210,3 +210,25 @@ test "a margin of 10 gives way in either style, where one of 2 doesn't have to" 
     "Stabilizer falls from 95 to 49 ppm, which meets its aim of 49 and its target of 50.",
   )
 }
+
+// Calcium's aim would take a second drain, and leave stabilizer at 52.
+test "calcium's aim is given up for stabilizer too, and the timetable follows" {
+  tab = open_started([
+    ("Safety margin", "10"),
+    ("Calcium in the pool", "400"),
+    ("Stabilizer in the pool", "45"),
+    ("Stabilizer in tap water", "62"),
+  ])
+  expect summary(tab) == [
+    "Drain and refill once",
+    "Lower the water 15.5 in.",
+    "Calcium governs: stabilizer isn't over its target today.",
+  ]
+  expect_sentences(
+    tab,
+    "Calcium falls from 400 to 349 ppm, which meets its target of 350. Its aim of 315 is given up to keep stabilizer within its target of 50.",
+    "Stabilizer goes from 45 to 49 ppm, and stays within its target of 50.",
+  )
+  expect warnings(tab) == [] and tab.count(css("#steps tbody tr")) == 1
+  expect not tab.texts(css("#reopening h3"))[0].contains("target")
+}

@@ -138,8 +138,12 @@ pub fn outlook(plan: Plan, mineral: Mineral) -> Text {
 fn what_is_met(plan: Plan, mineral: Mineral) -> Text {
   reading = plan.job.reading(mineral)
   target = "its target of {exact(reading.target)}"
-  aim = plan.job.aim(mineral) else return target
+  aim = plan.job_asked().aim(mineral) else return target
   if plan.final_level(reading) <= aim { return "its aim of {exact(aim)} and {target}" }
+  if plan.given_up?.to_keep is some(other) {
+    kept = "{other.name} within its target of {exact(plan.job.reading(other).target)}"
+    return "{target}. Its aim of {exact(aim)} is given up to keep {kept}"
+  }
 
   reason = if aim > reading.tap {
     "that would take more than {max_drains} drains within your limit"
