@@ -84,6 +84,36 @@ test "a copied plan with no drains has no instruction or totals" {
     """
 }
 
+fn copied_lines(changes: [(Str, Str)]) -> List<Text> {
+  tab = open_tab("/")
+  for (label, text) in changes { tab.type(label, text) }
+  tab.click("Copy plan")
+  (tab.copied() else "").lines().map(line => "{line}")
+}
+
+test "the copied plan says that the drains make calcium worse" {
+  expect copied_lines([("Calcium in the pool", "360"), ("Calcium in tap water", "600")])[2..7] == [
+    "Calcium can't reach 350 ppm by partial drains, because the tap water itself has 600. Choose a target above 600, or refill with purer water.",
+    "Calcium goes from 360 to 526 ppm.",
+    "Stabilizer falls from 160 to 50 ppm, which meets its target of 50.",
+    "Stabilizer governs: the calcium target is out of reach.",
+    "Lower the water 24 in for drains 1–2, and 16 in for drain 3.",
+  ]
+}
+
+test "the copied plan says that salt ends over its target" {
+  lines = copied_lines([
+    ("Calcium in the pool", "400"),
+    ("Stabilizer in the pool", "50"),
+    ("Salt in the pool", "6,000"),
+  ])
+  expect lines[5] == "Lower the water 15.5 in."
+  expect lines[9..] == [
+    "Salt to add after the last refill: 0 lb",
+    "The pool loses 842 lb of salt. It ends at 4,654 ppm, which is over its target of 3,200, so add none.",
+  ]
+}
+
 type SaltPpm = Int where 0 <= it <= 6000
 
 // The milligrams that a line tells the caretaker to add.
