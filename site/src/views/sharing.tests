@@ -114,6 +114,52 @@ test "the copied plan says that salt ends over its target" {
   ]
 }
 
+// With so few levels, every verdict comes up, and so does a level that stays as it is.
+type Hundreds = Int where 0 <= it <= 4
+
+test "a copy with drains has each reading today and at the end, whatever its verdict" (
+  levels: (Hundreds, Hundreds, Hundreds),
+  has_margin: Bool,
+  is_slow: Bool,
+) {
+  for (now, tap, target) in [
+    (Field.calcium_now, Field.calcium_tap, Field.calcium_target),
+    (Field.stabilizer_now, Field.stabilizer_tap, Field.stabilizer_target),
+  ] {
+    var form = Form.example()
+    form.enter(now, "{100 * levels.0}")
+    form.enter(tap, "{100 * levels.1}")
+    form.enter(target, "{100 * levels.2 + 1}")
+    if has_margin { form.enter(:margin, "10") }
+    if is_slow { form.enter(:limit, "2") }
+
+    estimate = form.estimate()
+    lines = plain_text(estimate).lines().map(line => "{line}")
+    expect not estimate.plan.drops.is_empty()
+    for mineral in Mineral.all {
+      reading = estimate.plan.job.reading(mineral)
+      (today, end) = (reading.now / ppm, estimate.plan.final_level(reading).ceil_div(ppm))
+      both = if today == end { "starts and ends at {end} ppm" } else { "from {today} to {end} ppm" }
+      expect lines.count(line => line.starts_with(mineral.label) and line.contains(both)) == 1
+    }
+  }
+}
+
+test "the copy has the page's advice on salt, whatever that is" {
+  set_time_limit(120s)
+  tab = open_tab("/")
+  tab.type("Stabilizer in the pool", "40")
+  for calcium in ["950", "300"] {
+    tab.type("Calcium in the pool", calcium)
+    for target in ["3,400", "500"] {
+      tab.type("Salt target", target)
+      tab.click("Copy plan")
+      [advice] = tab.texts(css("#salt-advice")) else panic("the page has no advice on salt")
+      expect tab.copied()?.contains(advice) == true
+    }
+  }
+}
+
 type SaltPpm = Int where 0 <= it <= 6000
 
 // The milligrams that a line tells the caretaker to add.
