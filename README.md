@@ -39,6 +39,8 @@ It's written in Stet, whose pages are experimental. It has only been tried in Ch
 - **Under "No drain is needed",** a saltwater pool's page and copied plan give the weight and the bags
   of salt to add now. They say to add none if it's at its target, too near for a weight to show, or
   over it. Under "Partial drains won't do it" they give no salt, since that water has to be replaced.
+- **A copied plan with drains gives calcium and stabilizer both today and at the end,** even if a target
+  is out of reach. For a saltwater pool it has the page's advice on salt too.
 - **An L's wing has its own depth,** from 0 to 50 ft, and a blank means as deep as the shallow end.
   It may be shallower than the shallow end or deeper than the deep end, and longer than the pool.
   "Deep depth" is the main part's, and the limit has to leave water there. Other shapes ignore the
@@ -235,9 +237,9 @@ are only tested. The rules on 366 days, "Reopen by" and the latest start rely on
   percent or 5 grams.
 - All that the page shows, such as the advice for each reason. Its tests read back the sentences, the
   totals, the table, the drawings and the copied plan, and check that each label leads to its field.
-  They also check that the copy has the page's warnings, and that following the advice on salt leads
-  to the level that it names, with or without drains. The wing's label is measured in a browser, to
-  see that it fits a phone and hides no other.
+  They also check that the copy has the page's warnings, its advice on salt and where each reading
+  ends, and that following that advice leads to the level that it names, with or without drains. The
+  wing's label is measured in a browser, to see that it fits a phone and hides no other.
 - The calendar: which weekday and date a day is, and how dates and times are written. The timetable
   and the latest start are also compared with a slow model that goes minute by minute. Page tests
   read back the steps, the salt and the levels in them, and the copied and printed timetable. Another

@@ -3,8 +3,6 @@ import fields
 import extra/data_table
 import ../entry/form { Estimate }
 import ../entry/units { dollars, hours }
-import ../rules/dilution { Reading }
-import ../rules/supplies { salt_lost, salt_to_add }
 import ./wording
 
 data Row {
@@ -34,7 +32,9 @@ pub view Schedule(estimate: Estimate) {
     <small class="muted">
       "Levels are in ppm after the refill has mixed in, and are rounded up."
     </small>
-    if estimate.salt is some(salt) { <p id="salt-advice">{salt_advice(estimate, salt)}</p> }
+    if estimate.salt is some(salt) {
+      <p id="salt-advice">{wording.salt_advice(estimate, salt)}</p>
+    }
   </section>
 }
 
@@ -75,17 +75,4 @@ fn rows(estimate: Estimate) -> List<Row> {
       salt: if salt is some(levels) { levels[index] } else { "" },
     }
   })
-}
-
-fn salt_advice(estimate: Estimate, salt: Reading) -> Text {
-  (lost, needed) = (salt_lost(estimate.plan, salt), salt_to_add(estimate.plan, salt))
-  loss = "The pool loses {estimate.units.weight(lost)} of salt."
-  target = wording.exact(salt.target)
-  if estimate.units.rounded_weight(needed) > 0 {
-    return "{loss} Add {estimate.units.weight(needed)} after the last refill, to bring it to {target} ppm."
-  }
-
-  level = estimate.plan.final_level(salt)
-  miss = if level > salt.target { ", which is over its target of {target}" } else { "" }
-  "{loss} It ends at {wording.forecast(level, salt)} ppm{miss}, so add none."
 }

@@ -79,7 +79,7 @@ test "a caretaker who follows the advice on salt ends at the level that it names
 
   estimate = form.estimate()
   salt = estimate.salt else panic("the example is a saltwater pool")
-  advice = salt_advice(estimate, salt)
+  advice = wording.salt_advice(estimate, salt)
   words = advice.words().list()
   added = if words.find("Add") is some(at) { figure(words[at + 1]) } else { 0.0 }
   named =

@@ -52,6 +52,9 @@ fn plain_text(estimate: Estimate) -> Text {
   ]
   for mineral in Mineral.all {
     lines.push(wording.outlook(plan, mineral))
+    if not plan.drops.is_empty() and wording.course(plan, mineral) is some(both) {
+      lines.push(both)
+    }
 
     // A warning goes by the target alone, so the aim needs a line of its own.
     if plan.job.aim(mineral) is not none and wording.missed_targets(plan).has(mineral) {
@@ -70,6 +73,7 @@ fn plain_text(estimate: Estimate) -> Text {
   lines.push("Water cost: {dollars(estimate.tap.cents_for(water))}")
   if estimate.salt is some(salt) {
     lines.push("Salt to add after the last refill: {units.weight(salt_to_add(plan, salt))}")
+    lines.push(wording.salt_advice(estimate, salt))
   }
 
   if wording.bare_floor(plan, units) is some(warning) { lines.push(warning) }

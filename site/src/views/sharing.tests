@@ -21,6 +21,7 @@ test "the copied plan says what the page does" {
     Refill time: 77 h 37 min
     Water cost: $605.36
     Salt to add after the last refill: 1,464 lb
+    The pool loses 1,464 lb of salt. Add 1,464 lb after the last refill, to bring it to 3,200 ppm.
     """
 }
 
@@ -193,7 +194,7 @@ test "the salt that's named brings the pool to its target, with or without drain
   salt = estimate.salt else panic("the example is a saltwater pool")
   copied = plain_text(estimate)
   advice = copied.lines().filter(line => line.lower_ascii().contains("salt"))
-  expect advice.size == 1
+  expect advice.size == if needs_drains { 2 } else { 1 }
 
   // A weight is written to within half a percent or 5 grams, and none goes in water that has
   // enough.

@@ -5,7 +5,7 @@ import ../rules/dilution { Reading, after_each }
 import ../rules/job { Job, Mineral, max_drains }
 import ../rules/measures { Level, ppm }
 import ../rules/plan { Plan, Waterline }
-import ../rules/supplies { salt_to_add }
+import ../rules/supplies { salt_lost, salt_to_add }
 
 const all_is_well = "No drain is needed"
 
@@ -80,6 +80,20 @@ pub fn salt_today(estimate: Estimate) -> Text? {
   }
 }
 
+// What to do about salt after the drains.
+pub fn salt_advice(estimate: Estimate, salt: Reading) -> Text {
+  (lost, needed) = (salt_lost(estimate.plan, salt), salt_to_add(estimate.plan, salt))
+  loss = "The pool loses {estimate.units.weight(lost)} of salt."
+  target = exact(salt.target)
+  if estimate.units.rounded_weight(needed) > 0 {
+    return "{loss} Add {estimate.units.weight(needed)} after the last refill, to bring it to {target} ppm."
+  }
+
+  level = estimate.plan.final_level(salt)
+  miss = if level > salt.target { ", which is over its target of {target}" } else { "" }
+  "{loss} It ends at {forecast(level, salt)} ppm{miss}, so add none."
+}
+
 pub fn bare_floor(plan: Plan, units: Units) -> Text? {
   // No drain reaches a floor without a warning, and there's no warning unless one does.
   claim (result is not none) == any drop in plan.drops {
@@ -131,6 +145,18 @@ pub fn outlook(plan: Plan, mineral: Mineral) -> Text {
     :needs_purer_water if reading.tap == 0 => "{name} can't reach 0 ppm by partial drains, because each one leaves some behind. Choose a target above 0."
     :needs_purer_water => "{name} can't reach {target} ppm by partial drains, because the tap water itself has {tap}. Choose a target above {tap}, or refill with purer water."
     :needs_too_many_drains => "{name} would take more than {max_drains} drains within your limit to reach {target} ppm. Choose a higher target, or ask a pool service whether a deeper drain is safe."
+  }
+}
+
+// A reading's level today and at the end, unless its outlook gives both.
+pub fn course(plan: Plan, mineral: Mineral) -> Text? {
+  reading = plan.job.reading(mineral)
+  (now, end) = (exact(reading.now), forecast(plan.final_level(reading), reading))
+  if now == end { return "{mineral.label} starts and ends at {now} ppm." }
+
+  match plan.verdict(reading) {
+    :reached | :stays_under | :pushed_over => none
+    :needs_purer_water | :needs_too_many_drains => "{mineral.label} goes from {now} to {end} ppm."
   }
 }
 
