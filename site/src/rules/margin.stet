@@ -60,8 +60,6 @@ pub proof fn giving_way_keeps_both_targets(job: Job, style: Style, mark: TapeMar
   if Plan(job, style, mark).given_up?.to_keep is some(kept) {
     (aimed, plain) = (plan_for_aims(job, style, mark), Plan(job, style, mark))
     margin_gives_up_no_target(aimed, plain, kept)
-    prove aimed.verdict(job.reading(kept)) is :pushed_over
     margin_alone_calls_for_no_drain(aimed, plain)
-    reaches_what_it_can(plain, kept.other())
   }
 }
