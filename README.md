@@ -56,7 +56,8 @@ It's written in Stet, whose pages are experimental. It has only been tried in Ch
 - **A printout on Letter or A4 hides and cuts nothing.** A table may run over several sheets, but each
   row and each sentence is whole on one.
 - **A comma in "1,250" separates thousands,** in meters too. In "1,25" and "0,250" it's a decimal
-  point. A number with more than six decimals is refused.
+  point. A point is always a decimal point, so "1.200" is 1.2. A number with more than six decimals is
+  refused.
 
 ### The safety margin
 

@@ -27,6 +27,10 @@ test "a comma before three digits separates thousands, unless nothing is before 
   expect meters.read(each("0,915", ",915")) == 915_000
 }
 
+test "a point is always a decimal point" {
+  expect unit_of(:level, each(Units.all)).read("1.200") == 12 * ppm / 10
+}
+
 test "a comma that can't be separating thousands isn't dropped" {
   expect meters.read(each("00,915", "+0,915", "+,915")) == 915_000
   expect meters.read(each("1.2,500", "1,000.5,5")) is none
