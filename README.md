@@ -212,7 +212,7 @@ are only tested. The rules on 366 days, "Reopen by" and the latest start rely on
 - **A plan with drains and a start date gets a timetable,** unless an entry is bad or the pool would
   be closed for more than 366 days. It then gets that reason instead (entry/outcome.stet). That the
   reason names the right entry is only tested.
-- **A date before 2000 is a bad entry,** in either field (entry/timing.stet).
+- **Once there's a start date, a year before 2000 in either date is a bad entry** (entry/timing.stet).
 - **Nothing that needs the caretaker falls outside working hours.** The pump, and a hose that's
   watched, run only in them. Each mix starts in them, and each test is made in them.
 - **A refill that ends outside working hours is marked for a timer,** and a watched hose never is.

@@ -51,8 +51,8 @@ pub proof fn margin_spoils_no_target(job: Job, style: Style, mark: TapeMark, min
 pub proof fn giving_way_keeps_both_targets(job: Job, style: Style, mark: TapeMark) {
   spec plan = Plan(job, style, mark)
   claim if plan.given_up?.to_keep is some(kept) {
-    plan.verdict(job.reading(kept)) is :stays_under
-      and job.reading(kept).tap > job.reading(kept).target
+    plan_for_aims(job, style, mark).verdict(job.reading(kept)) is :pushed_over
+      and plan.verdict(job.reading(kept)) is :stays_under
       and plan.verdict(job.reading(kept.other())) is :reached
       and job.aim(kept.other()) is not none
   }
