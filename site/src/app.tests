@@ -1,4 +1,5 @@
 import test_tabs { css, open_tab, wait }
+import ./views/page_helpers { open_with, type_all }
 
 with test_tabs
 
@@ -19,16 +20,11 @@ test "the largest pool, price and levels can all be shown" {
   set_time_limit(120s)
   tab = open_tab("/")
   tab.click("L-shape")
-  for (label, text) in [("Wing length", "500"), ("Wing width", "500"), ("Wing depth", "50")] {
-    tab.type(label, text)
-  }
-
+  type_all(tab, [("Wing length", "500"), ("Wing width", "500"), ("Wing depth", "50")])
   tab.click(each("L-shape", "Oval or circle"))
-  for (label, text) in [
+  type_all(tab, [
     ("Length", "500"), ("Width", "500"), ("Deep depth", "50"), ("Deepest safe drain", "150"),
-  ] {
-    tab.type(label, text)
-  }
+  ])
 
   for label in ["Calcium in the pool", "Salt in the pool", "Salt target"] {
     tab.type(label, "50,000")
@@ -45,13 +41,11 @@ test "the largest pool and levels can be planned with the largest margin" {
   set_time_limit(120s)
   tab = open_tab("/")
   tab.click("Oval or circle")
-  for (label, text) in [
+  type_all(tab, [
     ("Length", "500"), ("Width", "500"), ("Shallow depth", "50"), ("Deep depth", "50"),
     ("Deepest safe drain", "3.5"), ("Calcium in the pool", "50,000"),
     ("Calcium target", "49,999.999999"), ("Stabilizer in the pool", "40"), ("Safety margin", "25"),
-  ] {
-    tab.type(label, text)
-  }
+  ])
 
   // Each drain keeps 596.5/600 of the water, so 49 of them leave 37,583 ppm.
   expect tab.texts(css(".summary h2")) == ["Drain and refill 50 times"]
@@ -60,13 +54,10 @@ test "the largest pool and levels can be planned with the largest margin" {
 
 test "the longest timetables can be shown" {
   set_time_limit(120s)
-  tab = open_tab("/")
-  for (label, text) in [
+  tab = open_with([
     ("Deepest safe drain", "2"), ("Mixing time", "144"), ("Start date", "2027-05-03"),
     ("Reopen by", "2028-12-31"),
-  ] {
-    tab.type(label, text)
-  }
+  ])
 
   // Each of the 50 drains takes a week.
   expect tab.texts(css("#reopening dt + dd"))[0] == "351 days"

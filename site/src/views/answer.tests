@@ -1,11 +1,12 @@
 import test_tabs { BrowserTab, css, open_tab }
+import ./page_helpers { copied_plan, open_with, summary, type_all }
 
 with test_tabs
 
 // The example holds 10,012.5 cubic feet, and each inch of it is 150.
 test "the example's plan and totals" {
   tab = open_tab("/")
-  expect tab.texts(css(".summary > *")) == [
+  expect summary(tab) == [
     "Drain and refill 4 times",
     "Lower the water 24 in for drains 1–3, and 11 in for drain 4.",
     "Calcium governs: it needs 4 drains, where stabilizer needs 3.",
@@ -51,7 +52,7 @@ test "every field reaches the plan, with a different number in each" {
   tab = open_tab("/")
   tab.click("Meters, liters")
   tab.click("L-shape")
-  for (label, text) in [
+  type_all(tab, [
     ("Length", "20"),
     ("Width", "8"),
     ("Wing length", "6"),
@@ -72,11 +73,9 @@ test "every field reaches the plan, with a different number in each" {
     ("Deepest safe drain", "140"),
     ("Refill flow", "60"),
     ("Water price", "2.35"),
-  ] {
-    tab.type(label, text)
-  }
+  ])
 
-  expect tab.texts(css(".summary > *")) == [
+  expect summary(tab) == [
     "Drain and refill twice",
     "Lower the water 140 cm for drain 1, and 126 cm for drain 2.",
     "Calcium governs: it needs 2 drains, where stabilizer needs 1.",
@@ -117,7 +116,7 @@ test "the page says why a reading governs" {
   expect tab.is_visible("Stabilizer governs: calcium isn't over its target today.")
   tab.type("Calcium target", "757.5")
   tab.type("Stabilizer target", "120")
-  expect tab.texts(css(".summary > *"))
+  expect summary(tab)
     == ["Drain and refill once", "Lower the water 17 in.", "Calcium and stabilizer govern equally."]
 }
 
@@ -131,7 +130,7 @@ test "a target at or below the tap water's level is never promised" {
   expect tab.is_visible("Stabilizer governs: the calcium target is out of reach.")
 
   tab.type("Stabilizer target", "0")
-  expect tab.texts(css(".summary > *")) == ["Partial drains won't do it"]
+  expect summary(tab) == ["Partial drains won't do it"]
   expect tab.texts(css(".alert.danger"))[1]
     == "Stabilizer can't reach 0 ppm by partial drains, because each one leaves some behind. Choose a target above 0."
   expect tab.count(css(".totals")) == 0
@@ -149,7 +148,7 @@ test "hard tap water that would spoil good calcium gets a warning" {
 test "a limit that's too small to be of use gets no plan" {
   tab = open_tab("/")
   tab.type("Deepest safe drain", "1")
-  expect tab.texts(css(".summary > *")) == ["Partial drains won't do it"]
+  expect summary(tab) == ["Partial drains won't do it"]
   expect tab.texts(css(".alert.danger"))[0].starts_with("Calcium would take more than 50 drains")
 }
 
@@ -168,22 +167,20 @@ test "a pool that's on target needs no drain" {
   tab = open_tab("/")
   tab.type("Calcium in the pool", "350")
   tab.type("Stabilizer in the pool", "0")
-  expect tab.texts(css(".summary > *"))
-    == ["No drain is needed", "Salt is at its target of 3,200 ppm, so add none."]
+  expect summary(tab) == ["No drain is needed", "Salt is at its target of 3,200 ppm, so add none."]
 }
 
 fn retested_with_salt(level: Str) -> BrowserTab {
-  tab = open_tab("/")
-  tab.type("Calcium in the pool", "300")
-  tab.type("Stabilizer in the pool", "40")
-  tab.type("Salt in the pool", level)
-  tab
+  open_with([
+    ("Calcium in the pool", "300"),
+    ("Stabilizer in the pool", "40"),
+    ("Salt in the pool", level),
+  ])
 }
 
 fn expect_no_drain_and(tab: BrowserTab, advice: Str) {
-  expect tab.texts(css(".summary > *")) == ["No drain is needed", "{advice}"]
-  tab.click("Copy plan")
-  expect tab.copied()?.ends_with("\n{advice}") == true
+  expect summary(tab) == ["No drain is needed", "{advice}"]
+  expect copied_plan(tab).ends_with("\n{advice}")
 }
 
 // 2,200 ppm of 283,522 liters is 623.7 kg.
@@ -224,10 +221,9 @@ test "nothing is said of salt for a freshwater pool, or for water that drains ca
     tab.type("Calcium target", "150")
   }
 
-  tab.click("Copy plan")
-  expect tab.texts(css(".summary > *")) == [headline]
+  expect summary(tab) == [headline]
   expect not tab.texts(css(".answer"))[0].lower_ascii().contains("salt")
-  expect tab.copied()?.lower_ascii().contains("salt") == false
+  expect not copied_plan(tab).lower_ascii().contains("salt")
 }
 
 test "salt is only asked for when it's needed" {
@@ -242,12 +238,10 @@ test "salt is only asked for when it's needed" {
 test "a spa is told of the little salt that it needs" {
   tab = open_tab("/")
   tab.click("Meters, liters")
-  for (label, text) in [
+  type_all(tab, [
     ("Length", "2"), ("Width", "1"), ("Shallow depth", "1"), ("Deep depth", "1"),
     ("Calcium in the pool", "362"), ("Stabilizer in the pool", "40"),
-  ] {
-    tab.type(label, text)
-  }
+  ])
 
   expect tab.texts(css(".instruction")) == ["Lower the water 7 cm."]
   expect tab.texts(css("#total-salt dd")) == ["0.42 kg", "1 bag of 25 kg"]

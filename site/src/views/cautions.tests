@@ -1,5 +1,5 @@
 import test_tabs { css, open_tab }
-import ./started { open_started }
+import ./page_helpers { copied_plan, open_started }
 
 test "a bare floor gets a warning, going by the drains and not by the limit" with test_tabs {
   tab = open_tab("/")
@@ -24,9 +24,8 @@ test "an L's warning says which floors are uncovered, on the page and in the cop
   ] {
     tab.type("Wing depth", wing)
     tab.type("Deepest safe drain", limit)
-    tab.click("Copy plan")
     warning = "Lowering the water {limit} in uncovers {floors}."
-    expect tab.has_text(css(".alert.warning"), warning) and tab.copied()?.contains(warning) == true
+    expect tab.has_text(css(".alert.warning"), warning) and copied_plan(tab).contains(warning)
   }
 
   tab.type("Wing depth", "2")

@@ -1,5 +1,5 @@
 import test_tabs { css, open_tab }
-import ./styles { style_of }
+import ./page_helpers { style_of }
 
 with test_tabs
 

@@ -1,23 +1,8 @@
 // What a safety margin does to the whole page.
 import test_tabs { BrowserTab, css, open_tab }
-import ./started { open_started }
-import ./styles { style_of }
+import ./page_helpers { copied_plan, open_started, open_with, style_of, summary, warnings }
 
 with test_tabs
-
-fn open_with_margin(margin: Str, changes: [(Str, Str)] = []) -> BrowserTab {
-  tab = open_tab("/")
-  tab.type("Safety margin", margin)
-  for (label, text) in changes { tab.type(label, text) }
-  tab
-}
-
-fn summary(tab: BrowserTab) -> List<Text> { tab.texts(css(".summary > *")) }
-
-fn copied_plan(tab: BrowserTab) -> Text {
-  tab.click("Copy plan")
-  tab.copied() else ""
-}
 
 // The sentences under the two charts, which have to be in the copy too.
 fn expect_sentences(tab: BrowserTab, calcium: Str, stabilizer: Str) {
@@ -27,7 +12,7 @@ fn expect_sentences(tab: BrowserTab, calcium: Str, stabilizer: Str) {
 }
 
 test "a margin of 10 deepens the last drain, and the totals follow" {
-  tab = open_with_margin("10")
+  tab = open_with([("Safety margin", "10")])
   expect summary(tab) == [
     "Drain and refill 4 times",
     "Lower the water 24 in for drains 1–3, and 22.5 in for drain 4.",
@@ -50,7 +35,7 @@ test "a margin of 10 deepens the last drain, and the totals follow" {
 }
 
 test "a margin leaves the targets, and the charts' lines and colors, as they were" {
-  tab = open_with_margin("15")
+  tab = open_with([("Safety margin", "15")])
   expect tab.value("Calcium target") == "350"
   expect tab.texts(css(".target-key")) == ["Target 350 ppm", "Target 50 ppm"]
   expect style_of(tab, "#chart-calcium .target", "bottom") == "36.8%"
@@ -59,7 +44,7 @@ test "a margin leaves the targets, and the charts' lines and colors, as they wer
 }
 
 test "an aim is rounded down, and is met in either style" {
-  tab = open_with_margin("5")
+  tab = open_with([("Safety margin", "5")])
   expect summary(tab)[1] == "Lower the water 24 in for drains 1–3, and 17 in for drain 4."
   expect_sentences(
     tab,
@@ -84,7 +69,11 @@ test "a margin of 15 takes a fifth drain, and the timetable follows" {
 }
 
 test "a margin can change which reading governs" {
-  tab = open_with_margin("0", [("Calcium in the pool", "500"), ("Stabilizer in the pool", "100")])
+  tab = open_with([
+    ("Safety margin", "0"),
+    ("Calcium in the pool", "500"),
+    ("Stabilizer in the pool", "100"),
+  ])
   reason = "both readings need 2 drains, but it needs more of the water replaced."
   expect summary(tab)[1..]
     == ["Lower the water 24 in for drain 1, and 15 in for drain 2.", "Stabilizer governs: {reason}"]
@@ -95,7 +84,11 @@ test "a margin can change which reading governs" {
 }
 
 test "a pool that's within both targets needs no drain, and has no aim" {
-  tab = open_with_margin("10", [("Calcium in the pool", "340"), ("Stabilizer in the pool", "50")])
+  tab = open_with([
+    ("Safety margin", "10"),
+    ("Calcium in the pool", "340"),
+    ("Stabilizer in the pool", "50"),
+  ])
   expect summary(tab)[0] == "No drain is needed"
   expect_sentences(
     tab,
@@ -105,7 +98,8 @@ test "a pool that's within both targets needs no drain, and has no aim" {
 }
 
 test "a reading that's within its target has no aim while the other is drained" {
-  tab = open_with_margin("10", [
+  tab = open_with([
+    ("Safety margin", "10"),
     ("Calcium in the pool", "350"),
     ("Calcium in tap water", "300"),
     ("Stabilizer in the pool", "55"),
@@ -120,7 +114,7 @@ test "a reading that's within its target has no aim while the other is drained" 
 }
 
 test "a margin of 0, or a blank, names no aim" {
-  tab = open_with_margin(each("0", ""))
+  tab = open_with([("Safety margin", each("0", ""))])
   expect summary(tab)[1] == "Lower the water 24 in for drains 1–3, and 11 in for drain 4."
   expect not tab.texts(css(".answer"))[0].contains("aim") and not copied_plan(tab).contains("aim")
 }
@@ -138,7 +132,7 @@ test "an aim that's below the tap water's level isn't promised, and its target i
 }
 
 test "an aim that's out of reach is given its own reason" {
-  tab = open_with_margin("10", [("Deepest safe drain", "2")])
+  tab = open_with([("Safety margin", "10"), ("Deepest safe drain", "2")])
   expect tab.texts(css("#chart-calcium p")) == [
     "Calcium falls from 950 to 350 ppm, which meets its target of 350, but not its aim of 315, because that would take more than 50 drains within your limit.",
   ]
@@ -153,7 +147,7 @@ test "an aim that's out of reach is given its own reason" {
 test "a target that's out of reach keeps its warning, and its aim is named too" {
   tab = open_started([("Safety margin", "10"), ("Calcium in tap water", "400")])
   warning = "Calcium can't reach 350 ppm by partial drains, because the tap water itself has 400. Choose a target above 400, or refill with purer water."
-  expect tab.texts(css(".answer .alert")) == [warning] and copied_plan(tab).contains(warning)
+  expect warnings(tab) == [warning] and copied_plan(tab).contains(warning)
   expect_sentences(
     tab,
     "Calcium is left at 555 ppm, over its aim of 315 and its target of 350.",
@@ -162,10 +156,9 @@ test "a target that's out of reach keeps its warning, and its aim is named too" 
   expect tab.texts(css("#reopening h3"))[0].ends_with(", but calcium is still over its target")
 }
 
-fn warnings(tab: BrowserTab) -> List<Text> { tab.texts(css(".answer .alert")) }
-
 fn open_with_hard_tap_water(calcium: Str, tap: Str, stabilizer: Str) -> BrowserTab {
-  open_with_margin("10", [
+  open_with([
+    ("Safety margin", "10"),
     ("Calcium in the pool", calcium),
     ("Calcium in tap water", tap),
     ("Stabilizer in the pool", stabilizer),

@@ -1,5 +1,5 @@
 import test_tabs { BrowserTab, css, open_tab }
-import ./started { open_started }
+import ./page_helpers { copied_plan, open_started }
 
 with test_tabs
 
@@ -149,8 +149,7 @@ test "a year before 2000 is a bad entry, on the page and in the copy" {
   expect figures(tab) == [] and tab.count(css("#steps")) == 0
   expect tab.attribute(label, "aria-invalid") == "true"
   expect tab.texts(css(".instruction")) == [usual_drains]
-  tab.click("Copy plan")
-  expect tab.copied()?.ends_with("\n\nThe timetable needs a little more.\n{reason}") == true
+  expect copied_plan(tab).ends_with("\n\nThe timetable needs a little more.\n{reason}")
 }
 
 test "the work may start on the first day of 2000" {

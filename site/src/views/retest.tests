@@ -6,7 +6,7 @@ import ../entry/outcome { Outcome }
 import ../rules/dilution { Reading }
 import ../rules/measures { liter, ppm }
 import ../rules/supplies { salt_to_add }
-import ./started { open_started }
+import ./page_helpers { copied_plan, open_started, type_all }
 import ./timetable_wording { Chore }
 
 fn expected_levels(tab: BrowserTab) -> List<Text> {
@@ -25,8 +25,7 @@ test "the example's tests expect salt too, on the page and in the copy" with tes
     "Expect calcium 383, stabilizer 43 and salt 989 ppm",
     "Expect calcium 349, stabilizer 36 and salt 3,200 ppm",
   ]
-  tab.click("Copy plan")
-  copied = tab.copied() else ""
+  copied = copied_plan(tab)
   expect expected_levels(tab).all(levels => copied.contains(levels))
 
   tab.click("It's a saltwater pool")
@@ -48,14 +47,12 @@ test "following the advice after the third test gives the rest of the salt and t
   expect advice_to_retest(tab).ends_with(
     "Enter the new calcium, stabilizer and salt readings here to plan the rest, and move the start date to the next full day of pumping."
   )
-  for (label, text) in [
+  type_all(tab, [
     ("Calcium in the pool", "383"),
     ("Stabilizer in the pool", "43"),
     ("Salt in the pool", "989"),
     ("Start date", "2027-05-13"),
-  ] {
-    tab.type(label, text)
-  }
+  ])
 
   expect tab.texts(css(".summary h2, .instruction"))
     == ["Drain and refill once", "Lower the water 11 in."]

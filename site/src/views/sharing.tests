@@ -3,14 +3,13 @@ import ../entry/field { Field }
 import ../entry/form { Form, OutlineChoice }
 import ../entry/units { Units }
 import ../rules/measures { liter, ppm }
-import ./started { open_started }
+import ./page_helpers { copied_lines, copied_plan, open_started, open_with, warnings }
 
 with test_tabs
 
 test "the copied plan says what the page does" {
   tab = open_tab("/")
-  tab.click("Copy plan")
-  expect tab.copied() == """
+  expect copied_plan(tab) == """
     Drain and refill 4 times.
     The pool holds 74,899 gal, and may be lowered 24 in at most.
     Calcium falls from 950 to 349 ppm, which meets its target of 350.
@@ -28,15 +27,13 @@ test "the copied plan says what the page does" {
 test "the copied plan doesn't leave out a target that's missed" {
   tab = open_tab("/")
   tab.type("Calcium target", "180")
-  tab.click("Copy plan")
-  expect tab.copied()?.contains("Calcium can't reach 180 ppm by partial drains") == true
+  expect copied_plan(tab).contains("Calcium can't reach 180 ppm by partial drains")
 }
 
 test "the copied plan warns of a bare floor" {
   tab = open_tab("/")
   tab.type("Deepest safe drain", "42")
-  tab.click("Copy plan")
-  expect tab.copied()?.contains("Lowering the water 42 in uncovers the shallow floor.") == true
+  expect copied_plan(tab).contains("Lowering the water 42 in uncovers the shallow floor.")
 }
 
 test "every warning on the page is in the copied plan" {
@@ -48,11 +45,9 @@ test "every warning on the page is in the copied plan" {
       tab.type("Deepest safe drain", limit)
       tab.type("Calcium in the pool", now)
       tab.type("Calcium in tap water", tap)
-      tab.click("Copy plan")
-      copied = tab.copied() else ""
-      warnings = tab.texts(css(".answer .alert"))
-      expect warnings.filter(warning => not copied.contains(warning)) == []
-      for warning in warnings { seen.add(warning.words().list()[1]) }
+      copied = copied_plan(tab)
+      expect warnings(tab).filter(warning => not copied.contains(warning)) == []
+      for warning in warnings(tab) { seen.add(warning.words().list()[1]) }
     }
   }
 
@@ -64,8 +59,7 @@ test "the copied plan tells the limit from the drains, and the salt to add from 
   tab = open_tab("/")
   tab.type("Deepest safe drain", "72")
   tab.type("Salt target", "500")
-  tab.click("Copy plan")
-  lines = (tab.copied() else "").lines().map(line => "{line}")
+  lines = copied_lines(tab)
   expect lines[1] == "The pool holds 74,899 gal, and may be lowered 72 in at most."
   expect lines[5] == "Lower the water 59 in."
   expect lines[9] == "Salt to add after the last refill: 0 lb"
@@ -75,8 +69,7 @@ test "a copied plan with no drains has no instruction or totals" {
   tab = open_tab("/")
   tab.type("Calcium target", "950")
   tab.type("Stabilizer target", "200")
-  tab.click("Copy plan")
-  expect tab.copied() == """
+  expect copied_plan(tab) == """
     No drain is needed.
     The pool holds 74,899 gal, and may be lowered 24 in at most.
     Calcium is at 950 ppm, which is within its target of 950.
@@ -85,15 +78,9 @@ test "a copied plan with no drains has no instruction or totals" {
     """
 }
 
-fn copied_lines(changes: [(Str, Str)]) -> List<Text> {
-  tab = open_tab("/")
-  for (label, text) in changes { tab.type(label, text) }
-  tab.click("Copy plan")
-  (tab.copied() else "").lines().map(line => "{line}")
-}
-
 test "the copied plan says that the drains make calcium worse" {
-  expect copied_lines([("Calcium in the pool", "360"), ("Calcium in tap water", "600")])[2..7] == [
+  tab = open_with([("Calcium in the pool", "360"), ("Calcium in tap water", "600")])
+  expect copied_lines(tab)[2..7] == [
     "Calcium can't reach 350 ppm by partial drains, because the tap water itself has 600. Choose a target above 600, or refill with purer water.",
     "Calcium goes from 360 to 526 ppm.",
     "Stabilizer falls from 160 to 50 ppm, which meets its target of 50.",
@@ -103,11 +90,12 @@ test "the copied plan says that the drains make calcium worse" {
 }
 
 test "the copied plan says that salt ends over its target" {
-  lines = copied_lines([
+  tab = open_with([
     ("Calcium in the pool", "400"),
     ("Stabilizer in the pool", "50"),
     ("Salt in the pool", "6,000"),
   ])
+  lines = copied_lines(tab)
   expect lines[5] == "Lower the water 15.5 in."
   expect lines[9..] == [
     "Salt to add after the last refill: 0 lb",
@@ -154,9 +142,8 @@ test "the copy has the page's advice on salt, whatever that is" {
     tab.type("Calcium in the pool", calcium)
     for target in ["3,400", "500"] {
       tab.type("Salt target", target)
-      tab.click("Copy plan")
       [advice] = tab.texts(css("#salt-advice")) else panic("the page has no advice on salt")
-      expect tab.copied()?.contains(advice) == true
+      expect copied_plan(tab).contains(advice)
     }
   }
 }
@@ -214,8 +201,7 @@ test "a printout has the plan, and no controls" {
 
 // The copy in two parts, which are the plan and what follows it.
 fn copy_parts(tab: BrowserTab) -> (Text, Text) {
-  tab.click("Copy plan")
-  copied = tab.copied() else ""
+  copied = copied_plan(tab)
   (plan, rest) = copied.cut_text("\n\n")
   (plan, rest else "")
 }

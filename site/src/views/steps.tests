@@ -1,5 +1,5 @@
 import test_tabs { BrowserTab, css, wait }
-import ./started { open_started }
+import ./page_helpers { open_started }
 
 with test_tabs
 

@@ -1,8 +1,9 @@
 import test_tabs { BrowserTab, css, open_tab }
+import ./page_helpers { open_with }
 
 with test_tabs
 
-const changes: List<(Text, Text)> = [
+const changes: [(Str, Str)] = [
   ("Start date", "2027-05-03"),
   ("Reopen by", "2027-05-28"),
   ("Pump flow", "35"),
@@ -26,8 +27,7 @@ test "the section starts with the example's entries" {
 }
 
 test "every entry is saved, reset and undone" {
-  tab = open_tab("/")
-  for (label, text) in changes { tab.type(label, text) }
+  tab = open_with(changes)
   for label in ["Monday", "Sunday", hose] { tab.click(label) }
   mine = "2027-05-03|2027-05-28|35|12|07:30|15:00|TuWeThFrSu|false"
   tab.reload()
@@ -53,8 +53,7 @@ test "any one entry enables Reset" {
 }
 
 test "Undo keeps what has been entered since the reset" {
-  tab = open_tab("/")
-  for (label, text) in changes { tab.type(label, text) }
+  tab = open_with(changes)
   tab.click("Saturday")
   tab.click("Reset")
   tab.type("Mixing time", "6")

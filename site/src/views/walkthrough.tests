@@ -1,5 +1,5 @@
 import test_tabs { BrowserTab, css, open_tab, wait }
-import ./styles { style_of }
+import ./page_helpers { style_of }
 
 with test_tabs
 
