@@ -1,3 +1,5 @@
+import ./form_helpers { first_figure }
+
 const feet = unit_of(:distance, :us)
 const meters = unit_of(:distance, :metric)
 
@@ -139,8 +141,4 @@ test "a weight is written to within half a percent or 5 grams, and its bags hold
     spare = first_figure(units.bags(milligrams)) * F64(units.bag) - written
     expect 0.0 <= spare < F64(units.bag)
   }
-}
-
-fn first_figure(text: Str) -> F64 {
-  text.cut(' ').0.replace(",", "").to_float() else panic("that isn't a number")
 }

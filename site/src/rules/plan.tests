@@ -1,18 +1,7 @@
 import ./measures { centimeter, foot, inch, one_percent, ppm }
 import ./pool { Pool }
-import ./samples { HighReading, Millimeters, Ppm, diving_job, diving_pool, level_pool, reading }
-
-const fine = reading(30, 0, 50)
-
-fn level_plan(
-  limit: Depth,
-  calcium: Reading,
-  stabilizer: Reading,
-  style: Style = :least_water,
-  margin: Int = 0,
-) -> Plan {
-  job = Job { pool: Pool(level_pool), limit, calcium, stabilizer, margin: margin * one_percent }
-  Plan(job, style, inch)
+import ./samples {
+  HighReading, Millimeters, Ppm, diving_job, diving_pool, fine, level_plan, reading,
 }
 
 fn governors(plan: Plan) -> List<Mineral> {

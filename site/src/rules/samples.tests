@@ -1,7 +1,8 @@
-// Pools and jobs for the tests of the rules.
+// Pools, jobs and plans for the tests of the rules.
 import ./dilution { Reading }
 import ./job { Job }
-import ./measures { Volume, foot, meter, ppm }
+import ./measures { Depth, Volume, foot, inch, meter, one_percent, ppm }
+import ./plan { Plan, Style }
 import ./pool { Pool }
 import ./shape { Shape }
 
@@ -24,6 +25,20 @@ pub fn cubic_feet(count: Int) -> Volume { i128(count) * foot * foot * foot }
 
 pub fn reading(now: Int, tap: Int, target: Int) -> Reading {
   Reading { now: now * ppm, tap: tap * ppm, target: target * ppm }
+}
+
+// A reading that needs nothing.
+pub const fine = reading(30, 0, 50)
+
+pub fn level_plan(
+  limit: Depth,
+  calcium: Reading,
+  stabilizer: Reading,
+  style: Style = :least_water,
+  margin: Int = 0,
+) -> Plan {
+  job = Job { pool: Pool(level_pool), limit, calcium, stabilizer, margin: margin * one_percent }
+  Plan(job, style, inch)
 }
 
 pub type Ppm = Int where 1 <= it <= 500

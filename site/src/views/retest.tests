@@ -1,7 +1,7 @@
 // What happens to a caretaker who tests the water partway, and plans the rest as the page advises.
 import test_tabs { BrowserTab, css }
 import ../entry/field { Field }
-import ../entry/form { Form }
+import ../entry/form_helpers { SaltPpm, example_with_salt }
 import ../entry/outcome { Outcome }
 import ../rules/dilution { Reading }
 import ../rules/measures { liter, ppm }
@@ -77,7 +77,6 @@ test "the advice names each entry that the drains leave out of date, and no othe
   expect (advice.contains("salt"), advice.contains("start date")) == (has_salt, has_timetable)
 }
 
-type SaltPpm = Int where 0 <= it <= 6000
 type Inches = Int where 12 <= it <= 60
 
 test "entering what any test expects leaves the pool with the salt that it needs" (
@@ -86,16 +85,9 @@ test "entering what any test expects leaves the pool with the salt that it needs
   target: SaltPpm,
   limit: Inches,
 ) {
-  var form = Form.example()
+  var form = example_with_salt(now, tap, target)
+  form.enter(:limit, "{limit}")
   form.timing.start_date = "2027-05-03"
-  for (field, number) in [
-    (Field.salt_now, now),
-    (Field.salt_tap, tap),
-    (Field.salt_target, target),
-    (Field.limit, limit),
-  ] {
-    form.enter(field, "{number}")
-  }
 
   first = form.estimate()
   salt = first.salt else panic("the example is a saltwater pool")

@@ -1,6 +1,6 @@
 import test_tabs { BrowserTab, css, open_tab }
-import ../entry/field { Field }
 import ../entry/form { Form }
+import ../entry/form_helpers { SaltPpm, example_with_salt, first_figure }
 import ../entry/units { Units }
 import ../rules/measures { liter, ppm }
 
@@ -56,34 +56,21 @@ test "salt that ends over its target isn't said to reach it" {
   ]
 }
 
-type SaltPpm = Int where 0 <= it <= 6000
-
-fn figure(word: Str) -> F64 {
-  word.replace(",", "").to_float() else panic("that isn't a number")
-}
-
 test "a caretaker who follows the advice on salt ends at the level that it names" (
   now: SaltPpm,
   tap: SaltPpm,
   target: SaltPpm,
   units: Units,
 ) {
-  var form = Form { ..Form.example(), units }
-  for (field, level) in [
-    (Field.salt_now, now),
-    (Field.salt_tap, tap),
-    (Field.salt_target, target),
-  ] {
-    form.enter(field, "{level}")
-  }
-
+  form = Form { ..example_with_salt(now, tap, target), units }
   estimate = form.estimate()
   salt = estimate.salt else panic("the example is a saltwater pool")
   advice = wording.salt_advice(estimate, salt)
   words = advice.words().list()
-  added = if words.find("Add") is some(at) { figure(words[at + 1]) } else { 0.0 }
-  named =
-    figure(words[(words.find_where(word => word.starts_with("ppm")) else panic("no level")) - 1])
+  added = if words.find("Add") is some(at) { first_figure(words[at + 1]) } else { 0.0 }
+  named = first_figure(
+    words[(words.find_where(word => word.starts_with("ppm")) else panic("no level")) - 1]
+  )
 
   // A weight is rounded, and half a kilogram is under 2 ppm of this pool.
   milligrams = added * if units is :us { 453_592.37 } else { 1_000_000.0 }

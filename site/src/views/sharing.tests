@@ -1,6 +1,7 @@
 import test_tabs { BrowserTab, css, open_tab }
 import ../entry/field { Field }
 import ../entry/form { Form, OutlineChoice }
+import ../entry/form_helpers { SaltPpm, example_with_salt, first_figure }
 import ../entry/units { Units }
 import ../rules/measures { liter, ppm }
 import ./page_helpers { copied_lines, copied_plan, open_started, open_with, warnings }
@@ -148,14 +149,11 @@ test "the copy has the page's advice on salt, whatever that is" {
   }
 }
 
-type SaltPpm = Int where 0 <= it <= 6000
-
 // The milligrams that a line tells the caretaker to add.
 fn salt_named(line: Str) -> F64 {
   words = line.words().list()
   at = words.find_where(word => word is "lb" | "kg") else return 0.0
-  weight = words[at - 1].replace(",", "").to_float() else panic("that isn't a number")
-  weight * if words[at] == "lb" { 453_592.37 } else { 1_000_000.0 }
+  first_figure(words[at - 1]) * if words[at] == "lb" { 453_592.37 } else { 1_000_000.0 }
 }
 
 test "the salt that's named brings the pool to its target, with or without drains" (
@@ -166,16 +164,9 @@ test "the salt that's named brings the pool to its target, with or without drain
   outline: OutlineChoice,
   needs_drains: Bool,
 ) {
-  var form = Form { ..Form.example(), units, outline }
-  for (field, level) in [
-    (Field.calcium_now, if needs_drains { 950 } else { 300 }),
-    (Field.stabilizer_now, 40),
-    (Field.salt_now, now),
-    (Field.salt_tap, tap),
-    (Field.salt_target, target),
-  ] {
-    form.enter(field, "{level}")
-  }
+  var form = Form { ..example_with_salt(now, tap, target), units, outline }
+  form.enter(:calcium_now, if needs_drains { "950" } else { "300" })
+  form.enter(:stabilizer_now, "40")
 
   estimate = form.estimate()
   salt = estimate.salt else panic("the example is a saltwater pool")

@@ -1,16 +1,9 @@
-import ../rules/measures { Depth, foot, inch }
+import ../rules/measures { foot }
 import ../rules/plan { Style }
-import ../rules/pool { Pool }
-import ../rules/samples { HighReading, Millimeters, diving_job, level_pool, reading }
-
-const fine = reading(30, 0, 50)
-
-fn level_plan(limit: Depth, calcium: Reading) -> Plan {
-  Plan(Job { pool: Pool(level_pool), limit, calcium, stabilizer: fine }, :least_water, inch)
-}
+import ../rules/samples { HighReading, Millimeters, diving_job, fine, level_plan, reading }
 
 test "two drains of different depths are each named" {
-  expect instruction(level_plan(2 * foot, reading(900, 100, 400)), :us)
+  expect instruction(level_plan(2 * foot, reading(900, 100, 400), fine), :us)
     == "Lower the water 24 in for drain 1, and 12 in for drain 2."
 }
 
