@@ -106,6 +106,14 @@ test "a drain below a shallow wing's floor takes only the water that's there" {
     == ["Lower the water 24 in for drains 1–3, and 2.5 in for drain 4."]
 }
 
+test "a pool with round ends and a sloping floor gets its plan and totals" {
+  tab = open_tab("/")
+  tab.click("Round ends")
+  expect tab.texts(css(".holds b")) == ["66,591 gal"]
+  expect summary(tab)[1] == "Lower the water 24 in for drains 1–3, and 10.5 in for drain 4."
+  expect tab.texts(css(".totals dt + dd")) == ["82,638 gal", "68 h 52 min", "$537.15", "1,301 lb"]
+}
+
 test "the page says why a reading governs" {
   tab = open_tab("/")
   tab.type("Stabilizer target", "30")

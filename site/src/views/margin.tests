@@ -1,6 +1,8 @@
 // What a safety margin does to the whole page.
 import test_tabs { BrowserTab, css, open_tab }
-import ./page_helpers { copied_plan, open_started, open_with, style_of, summary, warnings }
+import ./page_helpers {
+  copied_lines, copied_plan, open_started, open_with, style_of, summary, warnings,
+}
 
 with test_tabs
 
@@ -176,6 +178,19 @@ test "an aim is given up if its extra water would push the other reading over it
   expect warnings(tab) == []
 }
 
+test "an aim is given up in meters and liters too, and the salt follows" {
+  tab = open_with_hard_tap_water("340", "390", "60")
+  tab.click("Meters, liters")
+  expect summary(tab)[..2] == ["Drain and refill once", "Lower the water 29 cm."]
+  expect tab.texts(css("#total-salt dd")) == ["145 kg", "6 bags of 25 kg"]
+  expect_sentences(
+    tab,
+    "Calcium goes from 340 to 349 ppm, and stays within its target of 350.",
+    "Stabilizer falls from 60 to 50 ppm, which meets its target of 50. Its aim of 45 is given up to keep calcium within its target of 350.",
+  )
+  expect warnings(tab) == []
+}
+
 test "an aim is kept if the other reading ends over its target either way" {
   tab = open_with_hard_tap_water("340", "450", "60")
   expect summary(tab)[..2] == ["Drain and refill once", "Lower the water 17 in."]
@@ -224,4 +239,21 @@ test "calcium's aim is given up for stabilizer too, and the timetable follows" {
   )
   expect warnings(tab) == [] and tab.count(css("#steps tbody tr")) == 1
   expect not tab.texts(css("#reopening h3"))[0].contains("target")
+}
+
+test "a margin doesn't give way for salt, even if its extra water takes salt over its target" {
+  tab = open_with([
+    ("Calcium in the pool", "400"),
+    ("Stabilizer in the pool", "50"),
+    ("Salt in the pool", "3,000"),
+    ("Salt in tap water", "3,800"),
+  ])
+  expect summary(tab)[..2] == ["Drain and refill once", "Lower the water 15.5 in."]
+  expect tab.texts(css("#total-salt dd")) == ["8.9 lb", "1 bag of 40 lb"]
+
+  tab.type("Safety margin", "10")
+  expect summary(tab)[1] == "Lower the water 24 in for drain 1, and 3 in for drain 2."
+  expect tab.has_text(css("#chart-calcium p"), "meets its aim of 315 and") and warnings(tab) == []
+  advice = "The pool loses 0 lb of salt. It ends at 3,311 ppm, which is over its target of 3,200, so add none."
+  expect tab.texts(css("#salt-advice")) == [advice] and copied_lines(tab).has(advice)
 }

@@ -1,5 +1,5 @@
 import test_tabs { BrowserTab, css, open_tab }
-import ./page_helpers { copied_plan, open_started }
+import ./page_helpers { copied_plan, open_started, type_all }
 
 with test_tabs
 
@@ -123,6 +123,21 @@ test "a bad entry's reason replaces the timetable alone, until the start date is
   )
   tab.type("Start date", "")
   expect tab.count(css("#reopening, small.danger")) == 0 and tab.is_visible("Enter a start date")
+}
+
+test "several bad entries are given in the form's order and units, on the page and in the copy" {
+  tab = open_started([])
+  tab.click("Meters, liters")
+  type_all(tab, [("Reopen by", "1999-01-01"), ("Pump flow", "40000"), ("Mixing time", "169")])
+  expect tab.texts(css(".instruction"))
+    == ["Lower the water 60.96 cm for drains 1–3, and 28 cm for drain 4."]
+  reasons: List<Text> = [
+    "Reopen by: Enter the whole year, 2000 or later.",
+    "Pump flow: Enter at most 37,854.117 L/min.",
+    "Mixing time: Enter at most 168 hours.",
+  ]
+  expect tab.texts(css("#reopening li")) == reasons
+  expect copied_plan(tab).ends_with("\n\nThe timetable needs a little more.\n{reasons.join("\n")}")
 }
 
 test "more than 366 days closed is all that's said" {

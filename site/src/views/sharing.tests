@@ -4,7 +4,7 @@ import ../entry/form { Form, OutlineChoice }
 import ../entry/form_helpers { SaltPpm, example_with_salt, first_figure }
 import ../entry/units { Units }
 import ../rules/measures { liter, ppm }
-import ./page_helpers { copied_lines, copied_plan, open_started, open_with, warnings }
+import ./page_helpers { copied_lines, copied_plan, open_started, open_with, summary, warnings }
 
 with test_tabs
 
@@ -88,6 +88,44 @@ test "the copied plan says that the drains make calcium worse" {
     "Stabilizer governs: the calcium target is out of reach.",
     "Lower the water 24 in for drains 1–2, and 16 in for drain 3.",
   ]
+}
+
+test "a copy gives a reading that's out of reach its warning, its course and then its aim" {
+  tab = open_with([
+    ("Safety margin", "10"),
+    ("Calcium in the pool", "360"),
+    ("Calcium in tap water", "600"),
+  ])
+  expect summary(tab)[1] == "Lower the water 24 in for drains 1–2, and 21 in for drain 3."
+  expect copied_lines(tab)[2..5] == [
+    "Calcium can't reach 350 ppm by partial drains, because the tap water itself has 600. Choose a target above 600, or refill with purer water.",
+    "Calcium goes from 360 to 533 ppm.",
+    "Calcium is left at 533 ppm, over its aim of 315 and its target of 350.",
+  ]
+}
+
+test "a copy says that a reading at the tap water's level starts and ends there" {
+  tab = open_with([("Calcium in the pool", "400"), ("Calcium in tap water", "400")])
+  expect summary(tab)[1] == "Lower the water 24 in for drains 1–2, and 16 in for drain 3."
+  expect copied_lines(tab)[2..4] == [warnings(tab)[0], "Calcium starts and ends at 400 ppm."]
+}
+
+test "a copy says where a reading ends if it needs too many drains" {
+  tab = open_with([("Deepest safe drain", "1.8")])
+  expect summary(tab)[0] == "Drain and refill 43 times"
+  expect copied_lines(tab)[2..4] == [warnings(tab)[0], "Calcium goes from 950 to 421 ppm."]
+}
+
+test "a copy with no drains follows each warning with the aim that's missed" {
+  tab = open_with([("Safety margin", "10"), ("Deepest safe drain", "1")])
+  expect copied_plan(tab) == """
+    Partial drains won't do it.
+    The pool holds 74,899 gal, and may be lowered 1 in at most.
+    Calcium would take more than 50 drains within your limit to reach 350 ppm. Choose a higher target, or ask a pool service whether a deeper drain is safe.
+    Calcium is left at 950 ppm, over its aim of 315 and its target of 350.
+    Stabilizer would take more than 50 drains within your limit to reach 50 ppm. Choose a higher target, or ask a pool service whether a deeper drain is safe.
+    Stabilizer is left at 160 ppm, over its aim of 45 and its target of 50.
+    """
 }
 
 test "the copied plan says that salt ends over its target" {

@@ -101,6 +101,15 @@ test "salt is named in the chosen units, and only if some is needed" {
   expect column(tab, :mix)[3].ends_with("Runs 24 h")
 }
 
+test "salt that's too little to weigh is left out of the total, the advice and the steps" {
+  tab = open_started([("Salt in tap water", "3,200"), ("Salt target", "3,200.001")])
+  expect tab.texts(css("#total-salt dd")) == ["None", "It ends at 3,200 ppm"]
+  expect tab.texts(css("#salt-advice"))
+    == ["The pool loses 0 lb of salt. It ends at 3,200 ppm, so add none."]
+  expect column(tab, :mix).map(text => text.ends_with("Runs 24 h")) == [true; 4]
+  expect column(tab, :check).map(text => text.ends_with("and salt 3,200 ppm")) == [true; 4]
+}
+
 test "the steps go when there's no timetable" {
   tab = open_started([])
   expect tab.count(css("#steps")) == 1
