@@ -6,7 +6,7 @@ import ../rules/measures { Margin }
 import ../rules/plan { Plan, Style }
 import ../rules/pool { Pool }
 import ../rules/shape { Outline, Shape, Wing }
-import ../rules/supplies { Tap }
+import ../rules/supplies { Tap, salt_to_add }
 import ./entry { Entry }
 import ./field { Field }
 import ./timing { Timing }
@@ -35,6 +35,13 @@ pub data Problem { key field: Field, message: Text }
 
 // Everything that the page shows comes from one of these.
 pub data Estimate { plan: Plan, tap: Tap, salt: Reading?, units: Units }
+
+// The milligrams of salt that the caretaker is told to add. It's none for a freshwater pool, and
+// wherever the salt that's missing is too little to weigh.
+pub fn Estimate.salt_dose(self) -> Int? {
+  needed = salt_to_add(@plan, try @salt)
+  if @units.rounded_weight(needed) > 0 { needed } else { none }
+}
 
 pub fn Form.example() -> Form {
   entries = Map.of(Field.all, field => (field, Entry { text: field.example, units: :us }))

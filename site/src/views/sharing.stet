@@ -5,7 +5,7 @@ import ../entry/form { Estimate }
 import ../entry/outcome { Closure, Outcome }
 import ../entry/units { dollars, hours }
 import ../rules/job { Mineral }
-import ../rules/supplies { salt_to_add, total_water }
+import ../rules/supplies { total_water }
 import ./timetable_wording { Chore }
 import ./wording
 
@@ -72,7 +72,7 @@ fn plain_text(estimate: Estimate) -> Text {
   lines.push("Refill time: {hours(estimate.tap.minutes_to_fill(water))}")
   lines.push("Water cost: {dollars(estimate.tap.cents_for(water))}")
   if estimate.salt is some(salt) {
-    lines.push("Salt to add after the last refill: {units.weight(salt_to_add(plan, salt))}")
+    lines.push("Salt to add after the last refill: {units.weight(estimate.salt_dose() else 0)}")
     lines.push(wording.salt_advice(estimate, salt))
   }
 

@@ -3,8 +3,8 @@ import fields
 import ../entry/form { Estimate }
 import ../entry/outcome { Closure, Deadline }
 import ../entry/units { hours }
+import ../rules/dilution { Reading }
 import ../rules/plan { Plan }
-import ../rules/supplies { salt_to_add }
 import ../rules/timetable { Timetable, max_days_closed }
 import ../rules/week { Step, day_of }
 import ./dates { full_date, full_time, short_date, short_time }
@@ -76,13 +76,15 @@ pub DrainText is fields.Fields
 
 pub fn drains(estimate: Estimate, closure: Closure) -> List<DrainText> {
   (plan, rounds) = (estimate.plan, closure.timetable.rounds)
+  dose = estimate.salt_dose()
+  salting = dose.map(milligrams => "Add {estimate.units.weight(milligrams)} of salt as it starts")
   calcium = wording.forecasts(plan, plan.job.calcium)
   stabilizer = wording.forecasts(plan, plan.job.stabilizer)
-  salt_levels = salt_at_tests(estimate)
+  salt = estimate.salt.map(reading => salt_at_tests(plan, reading, dose))
 
   List.filled_by(rounds.size, index => {
     round = rounds[index]
-    levels = if salt_levels is some(expected) {
+    levels = if salt is some(expected) {
       "Expect calcium {calcium[index]}, stabilizer {stabilizer[index]} and salt {expected[index]} ppm"
     } else {
       "Expect calcium {calcium[index]} and stabilizer {stabilizer[index]} ppm"
@@ -93,7 +95,7 @@ pub fn drains(estimate: Estimate, closure: Closure) -> List<DrainText> {
       chores: [
         step_text(round.pump, none),
         step_text(round.refill, if closure.routine.needs_timer(round) { timer } else { none }),
-        step_text(round.mix, if index + 1 == rounds.size { salt(estimate) } else { none }),
+        step_text(round.mix, if index + 1 == rounds.size { salting } else { none }),
         ChoreText { start: short_time(round.tested), end: none, detail: levels, reminder: none },
       ],
     }
@@ -108,16 +110,11 @@ fn step_text(step: Step, reminder: Text?) -> ChoreText {
   ChoreText { start: short_time(step.start), end: short_time(step.end), detail, reminder }
 }
 
-fn salt(estimate: Estimate) -> Text? {
-  needed = salt_to_add(estimate.plan, try estimate.salt)
-  if estimate.units.rounded_weight(needed) == 0 { return none }
-  "Add {estimate.units.weight(needed)} of salt as it starts"
-}
-
-// Any salt goes in as the last mix starts, so the last test finds it at its target.
-fn salt_at_tests(estimate: Estimate) -> List<Text>? {
-  reading = try estimate.salt
-  var levels = wording.forecasts(estimate.plan, reading)
-  if salt(estimate) is not none { levels[levels.size - 1] = wording.exact(reading.target) }
-  levels
+// A dose goes in as the last mix starts, so the last test finds the salt at its target.
+fn salt_at_tests(plan: Plan, salt: Reading, dose: Int?) -> List<Text> {
+  refilled = plan.levels(salt)
+  List.filled_by(plan.drops.size, index => {
+    is_dosed = dose is not none and index + 1 == plan.drops.size
+    wording.forecast(if is_dosed { salt.target } else { refilled[index + 1] }, salt)
+  })
 }

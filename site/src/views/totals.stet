@@ -2,7 +2,7 @@ import icons { Icon }
 import ../entry/form { Estimate }
 import ../entry/units { dollars, hours, percent }
 import ../rules/dilution { Reading }
-import ../rules/supplies { salt_to_add, total_water }
+import ../rules/supplies { total_water }
 import ./wording
 
 pub view Totals(estimate: Estimate) {
@@ -30,13 +30,11 @@ pub view Totals(estimate: Estimate) {
 }
 
 view SaltTotal(estimate: Estimate, salt: Reading) {
-  needed = salt_to_add(estimate.plan, salt)
-
   <div id="total-salt">
     <dt><Icon name={icons.package}/>"Salt to add"</dt>
-    if estimate.units.rounded_weight(needed) > 0 {
-      <dd>{estimate.units.weight(needed)}</dd>
-      <dd>{estimate.units.bags(needed)}</dd>
+    if estimate.salt_dose() is some(dose) {
+      <dd>{estimate.units.weight(dose)}</dd>
+      <dd>{estimate.units.bags(dose)}</dd>
     } else {
       <dd>"None"</dd>
       <dd>"It ends at {wording.forecast(estimate.plan.final_level(salt), salt)} ppm"</dd>

@@ -5,7 +5,7 @@ import ../rules/dilution { Reading, after_each }
 import ../rules/job { Job, Mineral, max_drains }
 import ../rules/measures { Level, ppm }
 import ../rules/plan { Plan, Waterline }
-import ../rules/supplies { salt_lost, salt_to_add }
+import ../rules/supplies { salt_lost }
 
 const all_is_well = "No drain is needed"
 
@@ -68,9 +68,8 @@ pub fn salt_today(estimate: Estimate) -> Text? {
   if not plan.drops.is_empty() or not missed_targets(plan).is_empty() { return none }
 
   (now, target) = (exact(salt.now), exact(salt.target))
-  needed = salt_to_add(plan, salt)
-  if units.rounded_weight(needed) > 0 {
-    "Add {units.weight(needed)} of salt now ({units.bags(needed)}), to bring it to {target} ppm."
+  if estimate.salt_dose() is some(dose) {
+    "Add {units.weight(dose)} of salt now ({units.bags(dose)}), to bring it to {target} ppm."
   } else if salt.now > salt.target {
     "Salt is at {now} ppm, over its target of {target}, so add none. This page plans no drains for salt."
   } else if salt.now < salt.target {
@@ -82,11 +81,10 @@ pub fn salt_today(estimate: Estimate) -> Text? {
 
 // What to do about salt after the drains.
 pub fn salt_advice(estimate: Estimate, salt: Reading) -> Text {
-  (lost, needed) = (salt_lost(estimate.plan, salt), salt_to_add(estimate.plan, salt))
-  loss = "The pool loses {estimate.units.weight(lost)} of salt."
+  loss = "The pool loses {estimate.units.weight(salt_lost(estimate.plan, salt))} of salt."
   target = exact(salt.target)
-  if estimate.units.rounded_weight(needed) > 0 {
-    return "{loss} Add {estimate.units.weight(needed)} after the last refill, to bring it to {target} ppm."
+  if estimate.salt_dose() is some(dose) {
+    return "{loss} Add {estimate.units.weight(dose)} after the last refill, to bring it to {target} ppm."
   }
 
   level = estimate.plan.final_level(salt)
