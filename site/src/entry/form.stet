@@ -277,6 +277,7 @@ fn Form.margin(self) -> Margin fails Problem {
 }
 
 fn Form.job(self) -> Job fails Problem {
+  claim if succeeds { result.given_up_for is none }
   claim never panics except [Shape.area_between, Shape.area_past_middle]
 
   pool = Pool(@shape())
@@ -316,13 +317,13 @@ pub fn Form.estimate(self) -> Estimate fails Problem {
 
   // The plan is for what was typed and chosen.
   claim if succeeds {
-    job = result.plan.job_asked()
+    job = result.plan.job
     @typed(:limit) == job.limit
       and @describes(job.pool.shape)
       and @states(job.calcium, :calcium_now, :calcium_tap, :calcium_target)
       and @states(job.stabilizer, :stabilizer_now, :stabilizer_tap, :stabilizer_target)
       and (if @is_blank(:margin) { job.margin == 0 } else { @typed(:margin) == job.margin })
-      and result.plan == Plan(job, @style, @units.tape_mark)
+      and result.plan == Plan(Job { ..job, given_up_for: none }, @style, @units.tape_mark)
   }
 
   claim if succeeds {

@@ -17,8 +17,18 @@ pub fn Mineral.other(self) -> Mineral {
 
 // `limit` is the deepest safe drain. It has to leave some water, so that every drain is partial.
 // Water that's only in a deep wing doesn't count.
-pub data Job { pool: Pool, limit: Depth, calcium: Reading, stabilizer: Reading, margin: Margin = 0 }
-  where 0 < limit < pool.shape.deep and pool.volume() > 0 and pool.water_left(limit) > 0
+pub data Job {
+  pool: Pool,
+  limit: Depth,
+  calcium: Reading,
+  stabilizer: Reading,
+
+  // This is always the margin that was asked for, so the aims can be named even if it's given up.
+  margin: Margin = 0,
+
+  // Plan.new sets this if it gives up the margin, to the reading whose target that keeps.
+  given_up_for: Mineral? = none,
+} where 0 < limit < pool.shape.deep and pool.volume() > 0 and pool.water_left(limit) > 0
 
 pub type DrainCount = Int where 0 <= it <= max_drains
 pub type Need = nothing | drains(DrainCount) | purer_water | too_many_drains
@@ -103,15 +113,21 @@ pub spec fn Job.is_in_reach(self, reading: Reading, level: Level) -> Bool {
   reading.tap < level and any count in 0..=50 { @after_deepest(reading, count) <= level }
 }
 
-// The reading that the drains are planned for, which has its aim in place of its target. An aim
-// that's out of reach is passed over, so that the target isn't given up along with it.
+// The reading that the drains are planned for, which has its aim in place of its target. It keeps
+// its target if the margin is given up, or if the aim is out of reach.
 pub fn Job.goal(self, mineral: Mineral) -> Reading {
   spec typed = @reading(mineral)
   claim result.now == typed.now and result.tap == typed.tap and result.target <= typed.target
   claim result.target
-    == if @aim(mineral) is some(aim) and @is_in_reach(typed, aim) { aim } else { typed.target }
+    == if @given_up_for is none and @aim(mineral) is some(aim) and @is_in_reach(typed, aim) {
+      aim
+    } else {
+      typed.target
+    }
 
   reading = @reading(mineral)
+  if @given_up_for is not none { return reading }
+
   aim = @aim(mineral) else return reading
   aimed = Reading { ..reading, target: aim }
 

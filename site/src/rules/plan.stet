@@ -5,7 +5,7 @@ import ./dilution {
   only_moves_toward_the_tap,
 }
 import ./job { DrainCount, Job, Mineral, deeper_drains_do_it_too, deepest_drains_do_the_job }
-import ./measures { Depth, Level, Margin }
+import ./measures { Depth, Level }
 
 // How the work is shared among the drains. Either they all go to the limit but the last, which
 // uses the least water, or they're all alike, which keeps the water highest.
@@ -15,16 +15,7 @@ pub Style is Json
 // The finest mark on the caretaker's tape. A drain that stops short of the limit stops at a mark.
 pub type TapeMark = Depth where it > 0
 
-// A margin that was asked for, and the reading that its extra water would have left over its
-// target.
-pub data GivenUp { margin: Margin, to_keep: Mineral }
-
-// `job` is what the drains are planned for, so it has no margin if that was given up.
-pub type Plan {
-  pub readonly job: Job,
-  pub readonly drops: List<Depth>,
-  pub readonly given_up: GivenUp? = none,
-}
+pub type Plan { pub readonly job: Job, pub readonly drops: List<Depth> }
   claim every drop in @drops { 0 < drop <= @job.limit }
   claim @drops.size == @job.drain_count()
   claim @job.is_done_by(@drops)
@@ -35,13 +26,12 @@ pub type Plan {
 
 // The plan for the aims, unless that misses a target that the plan with no margin keeps.
 pub fn Plan.new(job: Job, style: Style, mark: TapeMark) -> Plan {
+  require job.given_up_for is none
   spec for_aims = plan_for_aims(job, style, mark)
   spec for_targets = for_goals(Job { ..job, margin: 0 }, style, mark)
-  claim result.job_asked() == job
-  claim if result.given_up is some(given_up) {
-    (result.job, result.drops) == (for_targets.job, for_targets.drops)
-      and for_targets.keeps(given_up.to_keep)
-      and not for_aims.keeps(given_up.to_keep)
+  claim result.job == Job { ..job, given_up_for: result.job.given_up_for }
+  claim if result.job.given_up_for is some(kept) {
+    result.drops == for_targets.drops and for_targets.keeps(kept) and not for_aims.keeps(kept)
   } else {
     result == for_aims
   }
@@ -56,16 +46,13 @@ pub fn Plan.new(job: Job, style: Style, mark: TapeMark) -> Plan {
   if job.margin == 0 or Mineral.all.all(mineral => aimed.keeps(mineral)) { return aimed }
 
   plain = for_goals(Job { ..job, margin: 0 }, style, mark)
-  to_keep = Mineral.all.first_where(mineral => plain.keeps(mineral) and not aimed.keeps(mineral))
+  kept = Mineral.all.first_where(mineral => plain.keeps(mineral) and not aimed.keeps(mineral))
     else return aimed
-  Plan { ..plain, given_up: GivenUp { margin: job.margin, to_keep } }
+  Plan { job: Job { ..job, given_up_for: kept }, drops: plain.drops }
 }
 
-// The job with the margin that was asked for, even if that was given up.
-pub fn Plan.job_asked(self) -> Job { Job { ..@job, margin: @given_up?.margin else @job.margin } }
-
 // Whether a reading ends within its target.
-fn Plan.keeps(self, mineral: Mineral) -> Bool { @job.meets(@job.reading(mineral), @drops) }
+pub fn Plan.keeps(self, mineral: Mineral) -> Bool { @job.meets(@job.reading(mineral), @drops) }
 
 // The plan that keeps to the aims whatever they cost, for proofs to compare with.
 pub spec fn plan_for_aims(job: Job, style: Style, mark: TapeMark) -> Plan {
@@ -74,7 +61,7 @@ pub spec fn plan_for_aims(job: Job, style: Style, mark: TapeMark) -> Plan {
 
 // The fewest and shallowest drains that meet the job's goals.
 fn for_goals(job: Job, style: Style, mark: TapeMark) -> Plan {
-  claim result.job == job and result.given_up is none
+  claim result.job == job
   claim if result.drops.last() is some(last) {
     result.drops == in_style(style, job, last) and (last == job.limit or last % mark == 0)
   }

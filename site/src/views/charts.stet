@@ -23,7 +23,7 @@ table verdict_label(verdict: Verdict) -> Str {
 
 view Chart(plan: Plan, mineral: Mineral) {
   live reading = plan.job.reading(mineral)
-  live is_met = plan.job.meets(@reading, plan.drops)
+  live is_met = plan.keeps(mineral)
 
   <section class="panel" id="chart-{mineral.name}">
     <header>

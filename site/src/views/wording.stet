@@ -38,7 +38,7 @@ pub fn missed_targets(plan: Plan) -> List<Mineral> {
     result.has(mineral) == (plan.verdict(plan.job.reading(mineral)) is not :reached | :stays_under)
   }
 
-  Mineral.all.filter(mineral => not plan.job.meets(plan.job.reading(mineral), plan.drops))
+  Mineral.all.filter(mineral => not plan.keeps(mineral))
 }
 
 pub fn drain_numbers(line: Waterline) -> Text {
@@ -162,9 +162,9 @@ pub fn course(plan: Plan, mineral: Mineral) -> Text? {
 fn what_is_met(plan: Plan, mineral: Mineral) -> Text {
   reading = plan.job.reading(mineral)
   target = "its target of {exact(reading.target)}"
-  aim = plan.job_asked().aim(mineral) else return target
+  aim = plan.job.aim(mineral) else return target
   if plan.final_level(reading) <= aim { return "its aim of {exact(aim)} and {target}" }
-  if plan.given_up?.to_keep is some(other) {
+  if plan.job.given_up_for is some(other) {
     kept = "{other.name} within its target of {exact(plan.job.reading(other).target)}"
     return "{target}. Its aim of {exact(aim)} is given up to keep {kept}"
   }
