@@ -83,7 +83,7 @@ view Summary(estimate: Estimate, outcome: Outcome) {
     if estimate.plan.drops.size > 1 { <StyleChoice/> }
   </header>
   for mineral in wording.missed_targets(estimate.plan) {
-    <p class="alert danger" role="alert">{wording.outlook(estimate.plan, mineral)}</p>
+    <p class="alert danger" role="alert">{wording.reading_text(estimate.plan, mineral).outlook}</p>
   }
 }
 

@@ -39,7 +39,7 @@ view Chart(plan: Plan, mineral: Mineral) {
       <li class="tap-key">"Tap water {wording.exact(@reading.tap)} ppm"</li>
     </ul>
     if @is_met {
-      <p>{wording.outlook(plan, mineral)}</p>
+      <p>{wording.reading_text(plan, mineral).outlook}</p>
     } else {
       // The reason for the miss is given at the top of the plan.
       <p>{wording.shortfall(plan, mineral)}</p>

@@ -28,15 +28,9 @@ fn plan_part(estimate: Estimate) -> Text {
     "The pool holds {units.volume(plan.job.pool.volume())}, and may be lowered {units.show(:drop, plan.job.limit)} at most.",
   ]
   for mineral in Mineral.all {
-    lines.push(wording.outlook(plan, mineral))
-    if not plan.drops.is_empty() and wording.course(plan, mineral) is some(both) {
-      lines.push(both)
-    }
-
-    // A warning goes by the target alone, so the aim needs a line of its own.
-    if plan.job.aim(mineral) is not none and wording.missed_targets(plan).has(mineral) {
-      lines.push(wording.shortfall(plan, mineral))
-    }
+    words = wording.reading_text(plan, mineral)
+    lines.push(words.outlook)
+    lines.extend(words.notes)
   }
 
   if wording.salt_today(estimate) is some(advice) { lines.push(advice) }

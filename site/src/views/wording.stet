@@ -130,31 +130,44 @@ pub fn what_governs(job: Job) -> Text {
   "{governor.label} governs: {reason}."
 }
 
-pub fn outlook(plan: Plan, mineral: Mineral) -> Text {
+// What's said of one reading. The page shows `outlook`, as a warning or under the reading's chart.
+// A copy has no charts, so it adds `notes`, which give the levels that the outlook leaves out.
+pub data ReadingText { outlook: Text, notes: List<Text> = [] }
+
+pub fn reading_text(plan: Plan, mineral: Mineral) -> ReadingText {
   reading = plan.job.reading(mineral)
   (now, tap, target) = (exact(reading.now), exact(reading.tap), exact(reading.target))
   end = forecast(plan.final_level(reading), reading)
   name = mineral.label
-  match plan.verdict(reading) {
-    :reached => "{name} falls from {now} to {end} ppm, which meets {what_is_met(plan, mineral)}."
-    :stays_under if now == end => "{name} is at {now} ppm, which is within its target of {target}."
-    :stays_under => "{name} goes from {now} to {end} ppm, and stays within its target of {target}."
-    :pushed_over => "{name} rises from {now} to {end} ppm, past its target of {target}, because the tap water has {tap}. Refill with purer water to avoid that."
-    :needs_purer_water if reading.tap == 0 => "{name} can't reach 0 ppm by partial drains, because each one leaves some behind. Choose a target above 0."
-    :needs_purer_water => "{name} can't reach {target} ppm by partial drains, because the tap water itself has {tap}. Choose a target above {tap}, or refill with purer water."
-    :needs_too_many_drains => "{name} would take more than {max_drains} drains within your limit to reach {target} ppm. Choose a higher target, or ask a pool service whether a deeper drain is safe."
-  }
-}
-
-// A reading's level today and at the end, unless its outlook gives both.
-pub fn course(plan: Plan, mineral: Mineral) -> Text? {
-  reading = plan.job.reading(mineral)
-  (now, end) = (exact(reading.now), forecast(plan.final_level(reading), reading))
-  if now == end { return "{mineral.label} starts and ends at {now} ppm." }
+  course = if now == end { "starts and ends at {now}" } else { "goes from {now} to {end}" }
+  both_ends: List<Text> = if plan.drops.is_empty() { [] } else { ["{name} {course} ppm."] }
 
   match plan.verdict(reading) {
-    :reached | :stays_under | :pushed_over => none
-    :needs_purer_water | :needs_too_many_drains => "{mineral.label} goes from {now} to {end} ppm."
+    :reached => ReadingText {
+      outlook: "{name} falls from {now} to {end} ppm, which meets {what_is_met(plan, mineral)}.",
+    }
+    :stays_under if now == end => ReadingText {
+      outlook: "{name} is at {now} ppm, which is within its target of {target}.",
+      notes: both_ends,
+    }
+    :stays_under => ReadingText {
+      outlook: "{name} goes from {now} to {end} ppm, and stays within its target of {target}.",
+    }
+    :pushed_over => ReadingText {
+      outlook: "{name} rises from {now} to {end} ppm, past its target of {target}, because the tap water has {tap}. Refill with purer water to avoid that.",
+    }
+    :needs_purer_water if reading.tap == 0 => ReadingText {
+      outlook: "{name} can't reach 0 ppm by partial drains, because each one leaves some behind. Choose a target above 0.",
+      notes: both_ends + missed_aim(plan.job, mineral, end),
+    }
+    :needs_purer_water => ReadingText {
+      outlook: "{name} can't reach {target} ppm by partial drains, because the tap water itself has {tap}. Choose a target above {tap}, or refill with purer water.",
+      notes: both_ends + missed_aim(plan.job, mineral, end),
+    }
+    :needs_too_many_drains => ReadingText {
+      outlook: "{name} would take more than {max_drains} drains within your limit to reach {target} ppm. Choose a higher target, or ask a pool service whether a deeper drain is safe.",
+      notes: both_ends + missed_aim(plan.job, mineral, end),
+    }
   }
 }
 
@@ -183,9 +196,18 @@ fn what_is_met(plan: Plan, mineral: Mineral) -> Text {
 // Where a reading ends if it misses its target. Its outlook gives the reason.
 pub fn shortfall(plan: Plan, mineral: Mineral) -> Text {
   reading = plan.job.reading(mineral)
-  left = "{mineral.label} is left at {forecast(plan.final_level(reading), reading)} ppm"
-  aim = plan.job.aim(mineral) else return "{left}."
-  "{left}, over its aim of {exact(aim)} and its target of {exact(reading.target)}."
+  left_at(plan.job, mineral, forecast(plan.final_level(reading), reading))
+}
+
+// A warning goes by the target alone, so an aim needs a note of its own.
+fn missed_aim(job: Job, mineral: Mineral, end: Str) -> List<Text> {
+  if job.aim(mineral) is none { [] } else { [left_at(job, mineral, end)] }
+}
+
+fn left_at(job: Job, mineral: Mineral, end: Str) -> Text {
+  left = "{mineral.label} is left at {end} ppm"
+  aim = job.aim(mineral) else return "{left}."
+  "{left}, over its aim of {exact(aim)} and its target of {exact(job.reading(mineral).target)}."
 }
 
 // A level is in millionths of a ppm, so two that differ are never written alike.
