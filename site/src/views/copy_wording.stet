@@ -1,7 +1,6 @@
 // The text that "Copy plan" puts on the clipboard.
 import ../entry/form { Estimate }
 import ../entry/outcome { Closure, Outcome }
-import ../entry/units { dollars, hours }
 import ../rules/job { Mineral }
 import ../rules/supplies { total_water }
 import ./timetable_wording { Chore }
@@ -36,12 +35,12 @@ fn plan_part(estimate: Estimate) -> Text {
   if wording.salt_today(estimate) is some(advice) { lines.push(advice) }
   if plan.drops.is_empty() { return lines.join("\n") }
 
-  water = total_water(plan)
+  refill = wording.refill_text(estimate, total_water(plan))
   lines.push(wording.what_governs(plan.job))
   lines.push(wording.instruction(plan, units))
-  lines.push("Fresh water: {units.volume(water)}")
-  lines.push("Refill time: {hours(estimate.tap.minutes_to_fill(water))}")
-  lines.push("Water cost: {dollars(estimate.tap.cents_for(water))}")
+  lines.push("Fresh water: {refill.water}")
+  lines.push("Refill time: {refill.time}")
+  lines.push("Water cost: {refill.cost}")
   if estimate.salt is some(salt) {
     lines.push("Salt to add after the last refill: {units.weight(estimate.salt_dose() else 0)}")
     lines.push(wording.salt_advice(estimate, salt))

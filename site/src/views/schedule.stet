@@ -2,7 +2,6 @@
 import fields
 import extra/data_table
 import ../entry/form { Estimate }
-import ../entry/units { dollars, hours }
 import ./wording
 
 data Row {
@@ -63,13 +62,13 @@ fn rows(estimate: Estimate) -> List<Row> {
   salt = estimate.salt.map(reading => wording.forecasts(plan, reading))
 
   List.filled_by(plan.drops.size, index => {
-    water = plan.job.pool.water_drained(plan.drops[index])
+    refill = wording.refill_text(estimate, plan.job.pool.water_drained(plan.drops[index]))
     Row {
       drain: "Drain {index + 1}",
       drop: estimate.units.show(:drop, plan.drops[index]),
-      water: estimate.units.volume(water),
-      time: hours(estimate.tap.minutes_to_fill(water)),
-      cost: dollars(estimate.tap.cents_for(water)),
+      water: refill.water,
+      time: refill.time,
+      cost: refill.cost,
       calcium: calcium[index],
       stabilizer: stabilizer[index],
       salt: if salt is some(levels) { levels[index] } else { "" },

@@ -1,6 +1,6 @@
 import icons { Icon }
 import ../entry/form { Estimate }
-import ../entry/units { dollars, hours, percent }
+import ../entry/units { percent }
 import ../rules/dilution { Reading }
 import ../rules/supplies { total_water }
 import ./wording
@@ -8,21 +8,22 @@ import ./wording
 pub view Totals(estimate: Estimate) {
   (tap, chosen) = (estimate.tap, estimate.units)
   water = total_water(estimate.plan)
+  refill = wording.refill_text(estimate, water)
 
   <dl class="totals">
     <div id="total-water">
       <dt><Icon name={icons.droplets}/>"Fresh water"</dt>
-      <dd>{chosen.volume(water)}</dd>
+      <dd>{refill.water}</dd>
       <dd>"{percent(water, estimate.plan.job.pool.volume())} of the pool"</dd>
     </div>
     <div id="total-time">
       <dt><Icon name={icons.clock}/>"Refill time"</dt>
-      <dd>{hours(tap.minutes_to_fill(water))}</dd>
+      <dd>{refill.time}</dd>
       <dd>"at {chosen.show(:flow, tap.flow)}"</dd>
     </div>
     <div id="total-cost">
       <dt><Icon name={icons.receipt}/>"Water cost"</dt>
-      <dd>{dollars(tap.cents_for(water))}</dd>
+      <dd>{refill.cost}</dd>
       <dd>"at {chosen.price(tap.price)}"</dd>
     </div>
     if estimate.salt is some(salt) { <SaltTotal estimate={estimate} salt={salt}/> }

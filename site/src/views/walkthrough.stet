@@ -1,7 +1,7 @@
 // The cross-section, with controls that go through the plan one stage at a time.
 import icons { Icon }
 import ../entry/form { Estimate }
-import ../entry/units { dollars, hours, percent }
+import ../entry/units { percent }
 import ../rules/job { Mineral }
 import ../rules/plan { Plan }
 import ./cross_section { CrossSection }
@@ -85,7 +85,7 @@ fn title(stage: Stage) -> Text {
 }
 
 fn description(estimate: Estimate, stage: Stage) -> Text {
-  (plan, pool, tap) = (estimate.plan, estimate.plan.job.pool, estimate.tap)
+  (plan, pool) = (estimate.plan, estimate.plan.job.pool)
   match stage {
     :today => "The pool has {levels(plan, 0)}."
     :drained(number) => {
@@ -93,9 +93,8 @@ fn description(estimate: Estimate, stage: Stage) -> Text {
       "Pump out {estimate.units.volume(water)}, which is {percent(water, pool.volume())} of the pool."
     }
     :refilled(number) => {
-      water = pool.water_drained(plan.drops[number - 1])
-      (time, cost) = (hours(tap.minutes_to_fill(water)), dollars(tap.cents_for(water)))
-      "It takes {time} and {cost}, and leaves {levels(plan, number)}."
+      refill = wording.refill_text(estimate, pool.water_drained(plan.drops[number - 1]))
+      "It takes {refill.time} and {refill.cost}, and leaves {levels(plan, number)}."
     }
   }
 }

@@ -1,9 +1,9 @@
 // The sentences that describe a plan.
 import ../entry/form { Estimate }
-import ../entry/units { Units, unit_of }
+import ../entry/units { Units, dollars, hours, unit_of }
 import ../rules/dilution { Reading, after_each }
 import ../rules/job { Job, Mineral, max_drains }
-import ../rules/measures { Level, ppm }
+import ../rules/measures { Level, Volume, ppm }
 import ../rules/plan { Plan, Waterline }
 import ../rules/supplies { salt_lost }
 
@@ -55,6 +55,17 @@ pub fn instruction(plan: Plan, units: Units) -> Text {
   parts =
     lines.map(line => "{units.show(:drop, line.drop)} for {drain_numbers(line).lower_ascii()}")
   "Lower the water {parts.join(", and ")}."
+}
+
+pub data RefillText { water: Text, time: Text, cost: Text }
+
+// What it takes to put this much water back, be it one drain's or the whole plan's.
+pub fn refill_text(estimate: Estimate, water: Volume) -> RefillText {
+  RefillText {
+    water: estimate.units.volume(water),
+    time: hours(estimate.tap.minutes_to_fill(water)),
+    cost: dollars(estimate.tap.cents_for(water)),
+  }
 }
 
 // What to do about salt in a pool that needs no drain.
