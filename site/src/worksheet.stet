@@ -1,9 +1,8 @@
 // The form as it stands, which is saved in the browser, and what follows from it.
 import storage
 import widgets/toasts
-import ./entry/field { Field }
+import ./entry/any_field { AnyField }
 import ./entry/form { Estimate, Form, OutlineChoice }
-import ./entry/timing { TimingField, TypedField }
 import ./entry/units { Units }
 import ./rules/plan { Style }
 import ./rules/shape { Shape }
@@ -16,25 +15,33 @@ pub live is_example = @current.is_example()
 pub live problems = @current.problems()
 pub live pool_shape: Shape? = @current.shape() catch _ { none }
 pub live estimate: Estimate? = @current.estimate() catch _ { none }
-pub live timing_problems = @current.timing.problems(@current.units)
+live timing_problems = @current.timing.problems(@current.units)
 
-pub fn problem_with(entry: Field) -> Text? {
-  @problems.first_where(it => it.field == entry)?.message
+pub fn text_in(entry: AnyField) -> Text {
+  match entry {
+    :plan(field) => @current.text(field)
+    :timing(field) => @current.timing.text(field, @current.units)
+  }
 }
 
-pub fn timing_problem_with(entry: TimingField) -> Text? {
-  @timing_problems.first_where(it => it.field == entry)?.message
+pub fn problem_with(entry: AnyField) -> Text? {
+  match entry {
+    :plan(field) => @problems.first_where(it => it.field == field)?.message
+    :timing(field) => @timing_problems.first_where(it => it.field == field)?.message
+  }
 }
 
-pub fn enter(entry: Field, text: Str) { @saved.change(it => it.enter(entry, text)) }
+pub fn enter(entry: AnyField, text: Str) {
+  match entry {
+    :plan(field) => @saved.change(it => it.enter(field, text))
+    :timing(field) => @saved.change(it => it.timing.enter(field, text, it.units))
+  }
+}
+
 pub fn set_units(chosen: Units) { @saved.change(it => it.change_units(chosen)) }
 pub fn set_outline(outline: OutlineChoice) { @saved.change(it => it.outline = outline) }
 pub fn set_has_salt(has_salt: Bool) { @saved.change(it => it.has_salt = has_salt) }
 pub fn set_style(style: Style) { @saved.change(it => it.style = style) }
-
-pub fn enter_timing(entry: TypedField, text: Str) {
-  @saved.change(it => it.timing.enter(entry, text, it.units))
-}
 
 pub fn set_working_day(day: Weekday, is_worked: Bool) {
   @saved.change(it => it.timing.working_days[day] = is_worked)

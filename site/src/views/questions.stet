@@ -3,7 +3,7 @@ import ../entry/form { OutlineChoice }
 import ../entry/units { Units }
 import ../rules/pool { Pool }
 import ../worksheet
-import ./inputs { LabeledInput, ReadingInputs }
+import ./inputs { NumberInput, ReadingInputs }
 import ./timing_questions { TimingQuestions }
 
 pub view Questions() {
@@ -69,24 +69,24 @@ view PoolQuestions() {
       }
     </div>
     <div class="pairs">
-      <LabeledInput field={:length}/>
-      <LabeledInput field={:width}/>
+      <NumberInput field={:length}/>
+      <NumberInput field={:width}/>
       if worksheet.current.outline is :ell {
-        <LabeledInput field={:wing_length} hint="Along the pool's side"/>
-        <LabeledInput field={:wing_width} hint="How far it juts out"/>
+        <NumberInput field={:wing_length} hint="Along the pool's side"/>
+        <NumberInput field={:wing_width} hint="How far it juts out"/>
         <div class="wide">
-          <LabeledInput
+          <NumberInput
             field={:wing_depth}
             hint="Leave it blank if it's as deep as the shallow end"
           />
         </div>
       }
-      <LabeledInput field={:shallow} hint="From the water's surface"/>
-      <LabeledInput field={:deep} hint="At the deepest point"/>
-      <LabeledInput field={:shelf} hint="From the wall to the slope"/>
-      <LabeledInput field={:slope} hint="Measured along the deck"/>
+      <NumberInput field={:shallow} hint="From the water's surface"/>
+      <NumberInput field={:deep} hint="At the deepest point"/>
+      <NumberInput field={:shelf} hint="From the wall to the slope"/>
+      <NumberInput field={:slope} hint="Measured along the deck"/>
     </div>
-    <LabeledInput field={:limit} hint="How far the surface may go below its normal level"/>
+    <NumberInput field={:limit} hint="How far the surface may go below its normal level"/>
   </section>
 }
 
@@ -119,7 +119,7 @@ view WaterQuestions() {
     <small class="muted">
       "Stabilizer is cyanuric acid, or CYA. If it's off your kit's scale, mix the sample half and half with tap water, and double the result."
     </small>
-    <LabeledInput field={:margin} hint="How far under the calcium and stabilizer targets to aim"/>
+    <NumberInput field={:margin} hint="How far under the calcium and stabilizer targets to aim"/>
   </section>
 }
 
@@ -127,8 +127,8 @@ view RefillQuestions() {
   <section>
     <h2>"The refill"</h2>
     <div class="pairs">
-      <LabeledInput field={:flow} hint="Time it with a bucket"/>
-      <LabeledInput field={:price} hint="With any sewer charge"/>
+      <NumberInput field={:flow} hint="Time it with a bucket"/>
+      <NumberInput field={:price} hint="With any sewer charge"/>
     </div>
   </section>
 }

@@ -3,7 +3,7 @@ import ../entry/timing { TimingField }
 import ../entry/units { unit_of }
 import ../worksheet
 import ./dates { weekday_names }
-import ./inputs { Note, TimingInput }
+import ./inputs { LabeledInput, Note }
 
 pub view TimingQuestions() {
   units = worksheet.current.units
@@ -32,13 +32,13 @@ pub view TimingQuestions() {
 
 // Without `max`, a browser lets the year run on to six digits.
 view DateInput(field: TimingField, hint: Str) {
-  <TimingInput field={field} hint={hint} type="date" max="9999-12-31"/>
+  <LabeledInput field={:timing(field)} hint={hint} type="date" max="9999-12-31"/>
 }
 
-view TimeInput(field: TimingField) { <TimingInput field={field} type="time"/> }
+view TimeInput(field: TimingField) { <LabeledInput field={:timing(field)} type="time"/> }
 
 view AmountInput(field: TimingField, unit: Str, hint: Str) {
-  <TimingInput field={field} unit={unit} hint={hint} inputmode="decimal"/>
+  <LabeledInput field={:timing(field)} unit={unit} hint={hint} inputmode="decimal"/>
 }
 
 view WorkingDays() {
@@ -59,6 +59,6 @@ view WorkingDays() {
         </label>
       }
     </div>
-    <Note name={field.name} problem={worksheet.timing_problem_with(field)}/>
+    <Note field={:timing(field)}/>
   </fieldset>
 }
