@@ -7,8 +7,8 @@ header { display: flex; flex-wrap: wrap; gap: .75rem 1.5rem; align-items: end; j
 .unfinished { justify-items: center; align-content: center; min-height: min(32rem, 70dvh) }
 .unfinished h2 { font: 700 1.6rem var(--font-heading) }
 .stranded { width: 4.5rem; rotate: -8deg }
-.unfinished ul { max-width: 28rem }
-.unfinished li { margin-block: .4rem }
+.unfinished :global(ul) { max-width: 28rem }
+.unfinished :global(li) { margin-block: .4rem }
 
 .jump { position: sticky; bottom: .75rem; justify-content: space-between; width: 100%; min-height: 3rem; box-shadow: 0 4px 18px #0005 }
 

@@ -5,6 +5,7 @@ import ../rules/plan { Style }
 import ../worksheet
 import ./cautions { BareFloorWarning, Cautions }
 import ./charts { Charts }
+import ./problem_list { ProblemList }
 import ./reopening { Reopening }
 import ./scenery { Duck }
 import ./schedule { Schedule }
@@ -106,15 +107,6 @@ view Unfinished() {
   <section class="panel unfinished">
     <div class="stranded"><Duck/></div>
     <h2>"The plan needs a little more"</h2>
-    <ul>
-      for problem in worksheet.problems {
-        <li>
-          <button class="link" on.click={Window.focus(problem.field.name)}>
-            "{problem.field.label}:"
-          </button>
-          " {problem.message}"
-        </li>
-      }
-    </ul>
+    <ProblemList problems={worksheet.problems.map(it => (:plan(it.field), it.message))}/>
   </section>
 }

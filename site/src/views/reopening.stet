@@ -2,6 +2,7 @@
 import ../entry/outcome { Closure, Outcome }
 import ../entry/timing { TimingField }
 import ../rules/plan { Plan }
+import ./problem_list { ProblemList }
 import ./timetable_wording
 
 pub view Reopening(plan: Plan, outcome: Outcome) {
@@ -15,16 +16,7 @@ pub view Reopening(plan: Plan, outcome: Outcome) {
     </p>
     :refused(problems) => <section class="panel" id="reopening">
       <h3>{timetable_wording.refusal}</h3>
-      <ul>
-        for problem in problems {
-          <li>
-            <button class="link" on.click={Window.focus(problem.field.name)}>
-              "{problem.field.label}:"
-            </button>
-            " {problem.message}"
-          </li>
-        }
-      </ul>
+      <ProblemList problems={problems.map(it => (:timing(it.field), it.message))}/>
     </section>
     :too_long => <section class="panel" id="reopening">
       <h3>{timetable_wording.too_long}</h3>
