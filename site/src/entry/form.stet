@@ -10,6 +10,7 @@ import ../rules/supplies { Tap, salt_to_add }
 import ./entry { Entry }
 import ./field { Field }
 import ./timing { Timing }
+import ./undo { after_undo }
 import ./units { Units, unit_of }
 
 pub table OutlineChoice | label: Str {
@@ -118,12 +119,12 @@ pub fn Form.undo_reset(edit self, before: Form, reset: Form) {
   claim @units == old @units
 
   @timing = @timing.undone(before.timing, reset.timing)
-  if @outline == reset.outline { @outline = before.outline }
-  if @has_salt == reset.has_salt { @has_salt = before.has_salt }
-  if @style == reset.style { @style = before.style }
+  @outline = after_undo(@outline, before.outline, reset.outline)
+  @has_salt = after_undo(@has_salt, before.has_salt, reset.has_salt)
+  @style = after_undo(@style, before.style, reset.style)
   for field, edit entry in @entries {
-    if reset.entries.get(field) == entry and before.entries.get(field) is some(earlier) {
-      entry = earlier
+    if before.entries.get(field) is some(earlier) and reset.entries.get(field) is some(example) {
+      entry = after_undo(entry, earlier, example)
     }
   }
 }

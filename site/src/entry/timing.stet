@@ -6,6 +6,7 @@ import ../rules/supplies { max_flow }
 import ../rules/timetable { Routine, max_mixing_minutes }
 import ../rules/week { ClockTime, Week }
 import ./entry { Entry }
+import ./undo { after_undo }
 import ./units { Units, minute, unit_of }
 
 pub table TimingField | label: Str {
@@ -77,25 +78,21 @@ pub fn Timing.undone(self, before: Timing, reset: Timing) -> Timing {
 
   var working_days = @working_days
   for day, edit is_worked in working_days {
-    is_worked = newer(is_worked, before.working_days[day], reset.working_days[day])
+    is_worked = after_undo(is_worked, before.working_days[day], reset.working_days[day])
   }
 
   Timing {
-    start_date: newer(@start_date, before.start_date, reset.start_date),
-    reopen_by: newer(@reopen_by, before.reopen_by, reset.reopen_by),
-    pump_flow: newer(@pump_flow, before.pump_flow, reset.pump_flow),
-    mixing_time: newer(@mixing_time, before.mixing_time, reset.mixing_time),
-    work_starts: newer(@work_starts, before.work_starts, reset.work_starts),
-    work_ends: newer(@work_ends, before.work_ends, reset.work_ends),
+    start_date: after_undo(@start_date, before.start_date, reset.start_date),
+    reopen_by: after_undo(@reopen_by, before.reopen_by, reset.reopen_by),
+    pump_flow: after_undo(@pump_flow, before.pump_flow, reset.pump_flow),
+    mixing_time: after_undo(@mixing_time, before.mixing_time, reset.mixing_time),
+    work_starts: after_undo(@work_starts, before.work_starts, reset.work_starts),
+    work_ends: after_undo(@work_ends, before.work_ends, reset.work_ends),
     working_days,
-    is_hose_unattended: newer(
+    is_hose_unattended: after_undo(
       @is_hose_unattended, before.is_hose_unattended, reset.is_hose_unattended,
     ),
   }
-}
-
-fn newer<T: Equal + Copy>(now: T, before: T, reset: T) -> T {
-  if now == reset { before } else { now }
 }
 
 // A browser takes a year that's typed as 27 for the year 0027.
