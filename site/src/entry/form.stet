@@ -129,46 +129,33 @@ pub fn Form.undo_reset(edit self, before: Form, reset: Form) {
   }
 }
 
-// A form that was saved before there was a margin has the example's.
-fn Form.entry(self, field: Field) -> Entry? {
-  if field is :margin and not @entries.has(field) {
-    return Entry { text: field.example, units: :us }
-  }
-
+// A form that was saved before the wing's depth or the margin was asked for has the example's.
+fn Form.entry(self, field: Field) -> Entry {
+  is_later_addition = field is :wing_depth | :margin
   @entries.get(field)
+    else Entry { text: if is_later_addition { field.example } else { "" }, units: :us }
 }
 
 // What a field shows, in the units that are chosen now.
-pub fn Form.text(self, field: Field) -> Text {
-  entry = @entry(field) else return ""
-  entry.shown(field.quantity, @units)
-}
+pub fn Form.text(self, field: Field) -> Text { @entry(field).shown(field.quantity, @units) }
 
 // The number in a field, going by the units that it was typed in.
-pub fn Form.typed(self, field: Field) -> i128? {
-  entry = try @entry(field)
-  entry.typed(field.quantity)
-}
+pub fn Form.typed(self, field: Field) -> i128? { @entry(field).typed(field.quantity) }
 
 pub fn Form.amount(self, field: Field) -> Int fails Problem {
   spec least = if field.may_be_zero { 0 } else { 1 }
-  spec is_filled_in = @entry(field) is some(entry) and not entry.text.is_blank()
+  spec is_filled_in = not @entry(field).text.is_blank()
   claim succeeds
     == (is_filled_in and @typed(field) is some(number) and least <= number <= field.most)
   claim if succeeds { @typed(field) == result }
   claim never panics
 
-  entry = @entry(field) else fail Problem { field, message: "Fill this in." }
-  entry.amount(field.quantity, field.may_be_zero, field.most, @units) catch mistake {
+  @entry(field).amount(field.quantity, field.may_be_zero, field.most, @units) catch mistake {
     fail Problem { field, message: mistake.message }
   }
 }
 
-// A form that was saved before a field was added has no entry for it.
-pub fn Form.is_blank(self, field: Field) -> Bool {
-  entry = @entry(field) else return true
-  entry.text.is_blank()
-}
+pub fn Form.is_blank(self, field: Field) -> Bool { @entry(field).text.is_blank() }
 
 // Whether there's no plan without a number in this field.
 pub fn Form.needs(self, field: Field) -> Bool {

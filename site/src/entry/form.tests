@@ -143,6 +143,18 @@ test "a field that isn't needed may be blank" {
   expect complaints(form) == [] and form.estimate().salt is none
 }
 
+test "a saved form may lack the wing's depth or the margin, and any other gap is a blank" {
+  field = each(Field.all)
+  var form = Form { ..Form.example(), outline: :ell }
+  _ = form.entries.swap_remove(field)
+  expect form.text(field) == if field is :margin { "0" } else { "" }
+  if field is :wing_depth | :margin {
+    expect complaints(form) == [] and form.job() == ell_with_wing("").job()
+  } else {
+    expect complaints(form) == ["{field.name}: Fill this in."]
+  }
+}
+
 test "changing units converts what's shown, and not what's meant" {
   metric = Form { ..Form.example(), units: :metric }
   expect [metric.text(:length), metric.text(:limit), metric.text(:flow)]
