@@ -29,8 +29,13 @@ pub fn Entry.change_units(edit self, quantity: Quantity, units: Units) {
 }
 
 // `units` are those to explain a mistake in.
-pub fn Entry.amount(self, quantity: Quantity, may_be_zero: Bool, most: Int, units: Units) -> Int
-    fails Mistake {
+pub fn Entry.amount(
+  self,
+  quantity: Quantity,
+  most: Int,
+  units: Units,
+  may_be_zero: Bool = false,
+) -> Int fails Mistake {
   if @text.is_blank() { fail Mistake { message: "Fill this in." } }
 
   amount = @typed(quantity) else fail Mistake { message: "Enter a number." }

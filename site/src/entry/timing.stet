@@ -136,14 +136,15 @@ fn Timing.days_of_work(self) -> [Bool; 7] fails TimingProblem {
 }
 
 fn Timing.flow(self, units: Units) -> Int fails TimingProblem {
-  @pump_flow.amount(:flow, false, max_flow, units) catch mistake {
+  @pump_flow.amount(:flow, max_flow, units, may_be_zero: false) catch mistake {
     fail TimingProblem { field: :pump_flow, message: mistake.message }
   }
 }
 
 fn Timing.mixing_minutes(self) -> Int fails TimingProblem {
   entry = Entry { text: @mixing_time, units: :us }
-  amount = entry.amount(:duration, true, max_mixing_minutes * minute, :us) catch mistake {
+  most = max_mixing_minutes * minute
+  amount = entry.amount(:duration, most, :us, may_be_zero: true) catch mistake {
     fail TimingProblem { field: :mixing_time, message: mistake.message }
   }
 
