@@ -5,12 +5,12 @@ import ../rules/plan { Style }
 import ../worksheet
 import ./cautions { BareFloorWarning, Cautions }
 import ./charts { Charts }
+import ./drain_table { DrainTable }
 import ./problem_list { ProblemList }
 import ./reopening { Reopening }
 import ./scenery { Duck }
-import ./schedule { Schedule }
 import ./sharing { Sharing }
-import ./steps { Steps }
+import ./timetable_steps { TimetableSteps }
 import ./totals { Totals }
 import ./walkthrough { Walkthrough }
 import ./wording
@@ -57,8 +57,8 @@ view Results(estimate: Estimate) {
   if @has_drains { <Totals estimate={estimate}/> }
   <Charts plan={estimate.plan}/>
   if @has_drains {
-    <Schedule estimate={estimate}/>
-    if @outcome is :closed(closure) { <Steps estimate={estimate} closure={closure}/> }
+    <DrainTable estimate={estimate}/>
+    if @outcome is :closed(closure) { <TimetableSteps estimate={estimate} closure={closure}/> }
     <Cautions has_salt={estimate.salt is not none} has_timetable={@outcome is :closed(_)}/>
   }
 }

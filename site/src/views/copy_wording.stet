@@ -52,7 +52,7 @@ fn plan_part(estimate: Estimate) -> Text {
 
 fn timetable_part(estimate: Estimate, closure: Closure) -> Text {
   var lines: List<Text> = ["{timetable_wording.reopening(estimate.plan, closure.timetable)}."]
-  if closure.deadline is some(deadline) { lines.push(timetable_wording.verdict(deadline)) }
+  if closure.deadline is some(deadline) { lines.push(timetable_wording.deadline_text(deadline)) }
   for fact in timetable_wording.facts(closure) {
     lines.push("{fact.label}: {fact.value}, {fact.detail}")
   }

@@ -30,9 +30,9 @@ view Overview(plan: Plan, closure: Closure) {
     <h3 aria-live="polite">{timetable_wording.reopening(plan, closure.timetable)}</h3>
     if closure.deadline is some(deadline) {
       if deadline.is_met {
-        <p class="success">{timetable_wording.verdict(deadline)}</p>
+        <p class="success">{timetable_wording.deadline_text(deadline)}</p>
       } else {
-        <p class="alert warning" role="alert">{timetable_wording.verdict(deadline)}</p>
+        <p class="alert warning" role="alert">{timetable_wording.deadline_text(deadline)}</p>
       }
     }
     <dl>

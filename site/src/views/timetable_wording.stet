@@ -26,7 +26,7 @@ pub fn reopening(plan: Plan, timetable: Timetable) -> Text {
   "The pool reopens {full_time(timetable.reopening())}{but}"
 }
 
-pub fn verdict(deadline: Deadline) -> Text {
+pub fn deadline_text(deadline: Deadline) -> Text {
   due = full_date(deadline.last_day)
   if deadline.is_met { "It reopens in time for {due}." } else { "It won't reopen by {due}." }
 }

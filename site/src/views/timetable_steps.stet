@@ -4,7 +4,7 @@ import ../entry/form { Estimate }
 import ../entry/outcome { Closure }
 import ./timetable_wording { Chore, ChoreText }
 
-pub view Steps(estimate: Estimate, closure: Closure) {
+pub view TimetableSteps(estimate: Estimate, closure: Closure) {
   live drains = data_table.table(
     timetable_wording.drains(estimate, closure),
     row => row.name,

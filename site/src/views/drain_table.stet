@@ -17,7 +17,7 @@ data Row {
 
 Row is fields.Fields
 
-pub view Schedule(estimate: Estimate) {
+pub view DrainTable(estimate: Estimate) {
   live drains = data_table.table(
     rows(estimate),
     row => row.drain,
