@@ -150,8 +150,8 @@ pub fn Form.amount(self, field: Field) -> Int fails Problem {
   claim if succeeds { @typed(field) == result }
   claim never panics
 
-  @entry(field)
-      .amount(field.quantity, field.most, @units, may_be_zero: field.may_be_zero) catch mistake {
+  entry = @entry(field)
+  entry.amount(field.quantity, field.most, @units, may_be_zero: field.may_be_zero) catch mistake {
     fail Problem { field, message: mistake.message }
   }
 }

@@ -22,8 +22,12 @@ pub const max_margin = 25 * one_percent
 pub const max_length = 500 * foot
 pub const max_depth = 50 * foot
 pub const max_level = 50_000 * ppm
-pub const max_slices = 102
 pub const max_slice_volume = i128(max_length) * max_length * max_depth
+
+// Where the side walls curve, the slope is cut into this many slices. With one for each level end,
+// that's the most that any pool has.
+pub const slope_slice_count = 100
+pub const max_slices = slope_slice_count + 2
 
 pub type Length = Int where 0 <= it <= max_length
 pub type Depth = Int where 0 <= it <= max_depth

@@ -52,28 +52,9 @@ pub proof fn deeper_leaves_less(pool: Pool, drop: Depth, deeper: Depth) {
   }
 }
 
-// A rectangle holds its width times the area of its side wall, to the nearest unit of volume.
-pub proof fn rectangle_follows_its_floor(shape: Shape) {
-  require shape.outline is :rectangle
-
-  spec deep_end = shape.length - shape.shelf - shape.slope
-  spec level_wall = shape.shelf * shape.shallow + deep_end * shape.deep
-  spec both_walls = 2 * level_wall + shape.slope * (shape.shallow + shape.deep)
-  claim 0 <= 2 * Pool(shape).volume() - shape.width * both_walls <= 1
-
-  parts = Pool(shape).slices
-  twice_the_slope = shape.slope * shape.width * (shape.shallow + shape.deep)
-  prove parts[0].water_left(0) == shape.shelf * shape.width * shape.shallow
-  prove 0 <= 2 * parts[1].water_left(0) - twice_the_slope <= 1
-
-  // With the deep end, those are all three of its slices.
-  prove parts[2].water_left(0) == deep_end * shape.width * shape.deep
-  prove Pool(shape).volume()
-    == parts[0].water_left(0) + parts[1].water_left(0) + parts[2].water_left(0)
-}
-
 // Until its floor shows, a rectangle holds its width times the wet part of a side wall, and an L
-// holds the water in its wing as well. That's to the nearest unit of volume.
+// holds the water in its wing as well. That's to the nearest unit of volume, and at a drop of 0
+// it's the full pool.
 pub proof fn straight_pool_over_its_floor(pool: Pool, drop: Depth) {
   require pool.shape.is_straight() and drop <= pool.shape.shallow
 

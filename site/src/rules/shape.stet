@@ -1,9 +1,6 @@
 // A pool as it's measured, and how it's cut into slices.
-import ./measures { Area, Depth, Length }
+import ./measures { Area, Depth, Length, slope_slice_count }
 import ./slice { Slice }
-
-// Where the side walls curve, the slope is cut into this many slices.
-const curved_slices = 100
 
 // The pool as it's seen from above. An L is a rectangle with a wing.
 pub type Outline = rectangle | ell(Wing) | rounded | oval
@@ -51,7 +48,7 @@ fn Shape.straight_slices(self) -> List<Slice> {
 fn Shape.curved_slices(self) -> List<Slice> {
   shallow_end = level(@area_between(0, @shelf), @shallow)
   deep_end = level(@area_between(@shelf + @slope, @length), @deep)
-  [shallow_end] + List.filled_by(curved_slices, index => @slice_of_slope(index)) + [deep_end]
+  [shallow_end] + List.filled_by(slope_slice_count, index => @slice_of_slope(index)) + [deep_end]
 }
 
 fn Shape.slice_of_slope(self, index: Int) -> Slice {
@@ -63,7 +60,7 @@ fn Shape.slice_of_slope(self, index: Int) -> Slice {
   }
 }
 
-fn part_of(whole: Int, slices: Int) -> Int { whole * slices / curved_slices }
+fn part_of(whole: Int, slices: Int) -> Int { whole * slices / slope_slice_count }
 
 // How far each end's curve reaches along the pool. A curved end is half of an ellipse.
 fn Shape.curve_length(self) -> Length {

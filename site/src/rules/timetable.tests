@@ -7,7 +7,8 @@ fn work_of(week: Week, drains: List<Lengths>, is_hose_unattended: Bool = true) -
   Work { routine: Routine { week, pump_flow: 1000, mixing: 0, is_hose_unattended }, drains }
 }
 
-// A caretaker who goes by the ticket's words, and looks at the clock every minute.
+// A slow model of README.md's rules for the timetable: a caretaker who looks at the clock every
+// minute. It's kept apart from the code that it checks.
 type Caretaker { week: Week, date: time.Date, clock: Int = 0 }
 
 fn Caretaker.now(self) -> Int { @date.day_number() * 1440 + @clock }
