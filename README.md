@@ -47,10 +47,12 @@ It's written in Stet, whose pages are experimental. It has only been tried in Ch
   wing's fields, whatever they hold.
 - **The wing's floor is level, and the water falls to one level everywhere.** So the page doesn't
   allow for a wing that slopes, or for a deep wing that keeps its water behind a shallower floor.
+  Such a pool may miss a target that the page says it meets.
 - **The cross-section marks a wing's floor** if its depth differs from the shallow end's. The mark
   is to scale in depth only. It runs the pool's whole length, since the wing's place isn't asked for.
 - **Reset is enabled whenever anything but the units differs from the example,** be it an entry, the
   shape, the style of drains or the salt switch. Otherwise the page says "This pool is an example".
+  Reset doesn't ask first, and Undo is offered for 10 seconds. After that the entries are gone.
 - **A converted entry is shown to three decimals, and keeps its exact value.** So 3.5 ft shows as
   1.066 m, and a deep end that's typed as 1.066 is refused as shallower than that.
 - **A printout on Letter or A4 hides and cuts nothing.** A table may run over several sheets, but each
@@ -70,7 +72,8 @@ It's written in Stet, whose pages are experimental. It has only been tried in Ch
   margin it goes by the targets, which aren't rounded.
 - **An aim is out of reach if it's at or below the tap water's level, or needs more than 50 drains.**
   That reading is then planned for, and governs, by its target. So a larger margin can give fewer
-  drains. A missed aim gets no warning.
+  drains, and an aim that's just above the tap water's level can double them. A missed aim gets no
+  warning.
 - **The margin is given up if it would cost the other reading its target.** If the plan for the aims
   would leave calcium or stabilizer over a target that the plan with no margin keeps, in the same style
   and units, the page gives the plan with no margin. It says which target the aim was given up for, with

@@ -1,4 +1,4 @@
-import test_tabs { css, open_tab }
+import test_tabs { css, open_tab, wait }
 
 with test_tabs
 
@@ -125,6 +125,16 @@ test "Reset brings back the example, and Undo brings back what was typed" {
   tab.click("Undo")
   tab.reload()
   expect tab.value("Width") == "15"
+}
+
+test "Undo is offered for 10 seconds" {
+  tab = open_tab("/")
+  tab.type("Width", "15")
+  tab.click("Reset")
+  wait(9s)
+  expect tab.is_visible("Undo")
+  wait(2s)
+  expect not tab.is_visible("Undo") and tab.value("Width") == "30"
 }
 
 test "a shape alone can be reset, and brought back" {
