@@ -1,7 +1,23 @@
 import test_tabs { css, open_tab, wait }
-import ./views/page_helpers { open_with, type_all }
+import ./views/page_helpers { open_with, summary, type_all }
 
 with test_tabs
+
+test "README.md's example runs as shown" {
+  tab = open_with([
+    ("Deepest safe drain", "18"),
+    ("Calcium in the pool", "600"),
+    ("Stabilizer in the pool", "90"),
+  ])
+  expect summary(tab) == [
+    "Drain and refill 3 times",
+    "Lower the water 18 in for drains 1–2, and 16.5 in for drain 3.",
+    "Calcium governs: it needs 3 drains, where stabilizer needs 2.",
+  ]
+  expect tab.texts(css(".totals dt + dd")) == ["58,909 gal", "49 h 6 min", "$382.91", "1,122 lb"]
+  tab.type("Start date", "2027-05-03")
+  expect tab.texts(css("#reopening h3")) == ["The pool reopens Tue 11 May 2027 at 8:00"]
+}
 
 test "on a phone, the page fits and a button leads from the form to the plan" {
   tab = open_tab("/")
